@@ -1,0 +1,14 @@
+# Notes
+
+## Open questions about the spec
+- **What are "fractional samples"?** They're taken to be exact fractions. So a curve holds either floats or `Fraction`s, and with fractions nothing is rounded.
+- **What happens when curves of different ranges are combined?** The spec only speaks of responses. Cutting a sum or a product down to the shared range would lose light silently, and extending it afterward could make a filter add light. So those are refused too, until the caller crops the curves or says how to extend them.
+- **When does a pair "match"?** An observer can have any channels, so CIELAB doesn't apply. Two surfaces match when no channel tells them apart by more than the caller's tolerance, as a share of the most that it could under that light.
+
+## Rules that must always hold
+1. Rebinning a light keeps its total energy: exactly for fractions, and to within rounding for floats.
+2. A filter never increases light at any wavelength, however it's stacked, thickened, rebinned or extended. Nor does a surface.
+3. I get no response from curves that don't cover the observer's range, unless I say how to extend them.
+4. Aligning bins never moves or smears a curve: a sum or a product is right at every wavelength.
+5. A blend of pigments reflects what the Kubelka-Munk model says, which is never less than none of the light or more than all of it.
+6. I'm told of every light that parts a matching pair, and of no other.
