@@ -1,0 +1,104 @@
+// Exact fractions of any size, for curves that mustn't be rounded.
+
+import big { Integer }
+
+// Always in lowest terms, so `==` compares values.
+pub type Fraction { pub readonly numerator: Integer, pub readonly denominator: Integer }
+  claim @denominator.value() > 0
+
+pub Fraction is Equal
+
+Fraction is Shown {
+  fn text(self) -> Text {
+    if @denominator.to_int() == 1 { "{@numerator}" } else { "{@numerator}/{@denominator}" }
+  }
+}
+
+pub fn Fraction.new(numerator: Int, denominator: Int = 1) -> Fraction {
+  require denominator != 0
+
+  Fraction.from_integers(Integer.from_int(numerator), Integer.from_int(denominator))
+}
+
+pub fn Fraction.from_integers(numerator: Integer, denominator: Integer) -> Fraction {
+  require not denominator.is_zero()
+
+  claim result.is_ratio(numerator.value(), denominator.value())
+
+  // Giving the common factor the denominator's sign leaves the denominator positive.
+  common = numerator.magnitude.gcd(denominator.magnitude)
+  factor = Integer.from_sign_and_magnitude(denominator.negative, common)
+  Fraction { numerator: without(numerator, factor), denominator: without(denominator, factor) }
+}
+
+fn without(number: Integer, factor: Integer) -> Integer {
+  claim result.value() * factor.value() == number.value()
+
+  division = number.div_rem_floor(factor) else panic("a common factor isn't zero")
+  if not division.remainder.is_zero() { panic("a common factor leaves no remainder") }
+  division.quotient
+}
+
+// Returns the decimal that `number` prints as, so 0.1 gives 1/10. It's none for NaN or an infinity.
+pub fn Fraction.from_float(number: F64) -> Fraction? {
+  (digits, exponent) = try number.decimal_digits()
+  power = Integer.from_int(10).pow(exponent.abs())
+  if exponent < 0 {
+    Fraction.from_integers(Integer.from_int(digits), power)
+  } else {
+    Fraction { numerator: power.mul_int(digits), denominator: Integer.from_int(1) }
+  }
+}
+
+// Returns the nearest float, or none if that would be infinite.
+pub fn Fraction.to_float(self) -> F64? { @numerator.divide_to_float(@denominator) }
+
+pub fn Fraction.add(self, other: Fraction) -> Fraction {
+  claim result.is_ratio(
+    @top() * other.bottom() + other.top() * @bottom(),
+    @bottom() * other.bottom(),
+  )
+
+  numerator = @numerator.mul(other.denominator).add(other.numerator.mul(@denominator))
+  Fraction.from_integers(numerator, @denominator.mul(other.denominator))
+}
+
+pub fn Fraction.sub(self, other: Fraction) -> Fraction {
+  claim result.is_ratio(
+    @top() * other.bottom() - other.top() * @bottom(),
+    @bottom() * other.bottom(),
+  )
+
+  numerator = @numerator.mul(other.denominator).sub(other.numerator.mul(@denominator))
+  Fraction.from_integers(numerator, @denominator.mul(other.denominator))
+}
+
+pub fn Fraction.mul(self, other: Fraction) -> Fraction {
+  claim result.is_ratio(@top() * other.top(), @bottom() * other.bottom())
+
+  Fraction.from_integers(@numerator.mul(other.numerator), @denominator.mul(other.denominator))
+}
+
+pub fn Fraction.div(self, other: Fraction) -> Fraction {
+  require not other.is_zero()
+
+  claim result.is_ratio(@top() * other.bottom(), @bottom() * other.top())
+
+  Fraction.from_integers(@numerator.mul(other.denominator), @denominator.mul(other.numerator))
+}
+
+pub fn Fraction.is_zero(self) -> Bool { @numerator.is_zero() }
+
+pub fn Fraction.is_at_most(self, other: Fraction) -> Bool {
+  claim result == (@top() * other.bottom() <= other.top() * @bottom())
+
+  @numerator.mul(other.denominator).compare(other.numerator.mul(@denominator)) <= 0
+}
+
+spec fn Fraction.top(self) -> Int { @numerator.value() }
+spec fn Fraction.bottom(self) -> Int { @denominator.value() }
+
+// Whether this fraction's value is exactly top / bottom.
+spec fn Fraction.is_ratio(self, top: Int, bottom: Int) -> Bool {
+  @top() * bottom == top * @bottom()
+}
