@@ -1,0 +1,32 @@
+test "even bins end exactly where they're asked to" {
+  expect Bins.even(400, 700, 3).edges == [400.0, 500.0, 600.0, 700.0]
+  expect Bins.even(380.1, 779.9, each(1..50)).range() == Range(380.1, 779.9)
+}
+
+test "bins around samples don't reach past what was measured" {
+  expect Bins.around([400, 410, 450]).edges == [400.0, 405.0, 430.0, 450.0]
+}
+
+test "wavelengths have to be finite, rising and not negative" {
+  expect Bins([400]) fails :no_bins
+  expect Bins.around([]) fails :no_bins
+  expect Bins.even(400, 700, each(0, -1)) fails :no_bins
+  expect Bins([400, each(-1.0, F64.nan(), F64.infinity())]) fails :bad_wavelength(_)
+  expect Bins([400, 500, 500]) fails :out_of_order(_)
+  expect Bins.around([400, 600, 590, 700]) fails :out_of_order(_)
+  expect Range(700, 400) fails :out_of_order(_)
+}
+
+test "an edge belongs to the bin above it, apart from the last" {
+  bins = Bins([400, 500, 700])
+  expect bins.find(each(400.0, 499.9)) == 0
+  expect bins.find(each(500.0, 700.0)) == 1
+  expect bins.find(each(399.9, 700.1, F64.nan())) is none
+}
+
+test "a range covers itself, and nothing that sticks out of it" {
+  visible = Range(380, 780)
+  expect visible.covers(visible) and visible.covers(Range(400, 700))
+  expect not visible.covers(Range(379, 700)) and not visible.covers(Range(400, 781))
+  expect Range(600, 780).spanning(Range(380, 400)) == visible
+}
