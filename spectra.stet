@@ -3,10 +3,14 @@
 pub module
 
 import ./src/bins
+import ./src/curve
 import ./src/fraction
 import ./src/problem
+import ./src/sample
 
 pub type Range = bins.Range
 pub type Bins = bins.Bins
 pub type Fraction = fraction.Fraction
 pub type Problem = problem.Problem
+pub trait Sample = sample.Sample
+pub type Curve<N: Sample = F64> = curve.Curve<N>

@@ -40,6 +40,8 @@ pub fn Bins.new(edges: [F64]) -> Bins fails Problem {
   Bins { edges }
 }
 
+pub fn Bins.single(range: Range) -> Bins { Bins { edges: [range.low, range.high] } }
+
 // Cuts a range into `count` bins of equal width.
 pub fn Bins.even(low: F64, high: F64, count: Int) -> Bins fails Problem {
   check_rising([low, high])

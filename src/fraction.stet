@@ -20,6 +20,10 @@ pub fn Fraction.new(numerator: Int, denominator: Int = 1) -> Fraction {
   Fraction.from_integers(Integer.from_int(numerator), Integer.from_int(denominator))
 }
 
+pub fn Fraction.from_int(number: Int) -> Fraction {
+  Fraction { numerator: Integer.from_int(number), denominator: Integer.from_int(1) }
+}
+
 pub fn Fraction.from_integers(numerator: Integer, denominator: Integer) -> Fraction {
   require not denominator.is_zero()
 

@@ -1,6 +1,14 @@
 // Every way that a call into this package can fail.
 
-pub type Problem = no_bins | bad_wavelength(F64) | out_of_order(F64)
+import ./bins { Range }
+
+pub type Problem =
+  | no_bins
+  | bad_wavelength(F64)
+  | out_of_order(F64)
+  | wrong_count(Int, Int)  // The number of bins, and the number of values.
+  | not_finite(Range)
+  | overflow
 
 Problem is Shown {
   fn text(self) -> Text {
@@ -8,6 +16,10 @@ Problem is Shown {
       :no_bins => "a curve needs at least one bin, between two wavelengths"
       :bad_wavelength(wavelength) => "the wavelength {wavelength} is negative or isn't finite"
       :out_of_order(wavelength) => "the wavelength {wavelength} isn't above the one before it"
+      :wrong_count(needed, given) =>
+        "the bins need {needed.with_noun("value", "values")}, not {given}"
+      :not_finite(bin) => "the value for {bin} isn't finite"
+      :overflow => "a number grew too large for a float"
     }
   }
 }

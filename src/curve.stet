@@ -1,0 +1,59 @@
+// A quantity that varies with wavelength. Lights, filters, surfaces, pigments and observers are all
+// made of these.
+
+import ./bins { Bins, Range }
+import ./problem { Problem }
+import ./sample { Sample, finite }
+
+// The curve is level across each bin, and unknown outside its range.
+pub type Curve<N: Sample = F64> { pub readonly bins: Bins, pub readonly values: List<N> }
+  claim @values.size == @bins.count()
+  claim every value in @values { value.is_finite() }
+
+pub Curve is Equal
+
+pub fn Curve.new(take bins: Bins, take values: List<N>) -> Curve<N> fails Problem {
+  if values.size != bins.count() { fail :wrong_count(bins.count(), values.size) }
+  if values.find_where(value => not value.is_finite()) is some(i) { fail :not_finite(bins.bin(i)) }
+  Curve { bins, values }
+}
+
+// Makes a curve from a table of (wavelength, value) rows, on the bins of `Bins.around`. Its area is
+// what the trapezoid rule gives for the table.
+pub fn Curve.from_samples(samples: [(F64, N)]) -> Curve<N> fails Problem {
+  Curve(Bins.around(samples.map(row => row.0)), samples.map(row => row.1))
+}
+
+pub fn Curve.flat(range: Range, take value: N) -> Curve<N> fails Problem {
+  Curve(Bins.single(range), [value])
+}
+
+pub fn Curve.range(self) -> Range { @bins.range() }
+
+// Returns none outside the curve's range.
+pub fn Curve.at(self, wavelength: F64) -> N? { @values[try @bins.find(wavelength)] }
+
+// Returns the sum of each bin's value times its width.
+pub fn Curve.area(self) -> N fails Problem {
+  var total = N.zero()
+  for i, value in @values { total = total.add(value.mul(width<N>(@bins.bin(i)))) }
+  finite(total)
+}
+
+// The ends are converted before they're subtracted, so that for fractions the widths of a range's
+// pieces add up to exactly its own.
+fn width<N: Sample>(range: Range) -> N { exactly<N>(range.high).sub(exactly<N>(range.low)) }
+
+fn exactly<N: Sample>(number: F64) -> N {
+  N.from_float(number) else panic("edges and values are finite")
+}
+
+// Rounds each value to the nearest float.
+pub fn Curve.to_floats(self) -> Curve<F64> fails Problem {
+  Curve(@bins, @values.map(value => value.to_float() else fail Problem.overflow))
+}
+
+// Reads each value as the decimal that it prints as, so 0.1 becomes exactly 1/10.
+pub fn Curve.from_floats(curve: Curve<F64>) -> Curve<N> {
+  Curve { bins: curve.bins, values: curve.values.map(value => exactly<N>(value)) }
+}

@@ -1,0 +1,39 @@
+import ./fraction { Fraction }
+
+test "a curve is level across each bin, and unknown outside them" {
+  curve = Curve(Bins([400, 500, 700]), [2.0, -0.5])
+  expect curve.at(each(400.0, 499.0)) == 2.0
+  expect curve.at(each(500.0, 700.0)) == -0.5
+  expect curve.at(each(399.0, 701.0)) is none
+  expect curve.area() == 100.0
+}
+
+test "a curve needs one finite value for each bin" {
+  bins = Bins([400, 500, 700])
+  expect Curve(bins, [1.0]) fails :wrong_count(2, 1)
+  expect Curve(bins, [1.0, each(F64.nan(), F64.infinity())]) fails :not_finite(bin)
+    and bin == Range(500, 700)
+}
+
+test "a table's area is what the trapezoid rule gives" {
+  curve = Curve.from_samples([(400, 1.0), (410, 3.0), (450, 2.0)])
+  expect curve.range() == Range(400, 450)
+  expect curve.area() == 10 * (1.0 + 3.0) / 2 + 40 * (3.0 + 2.0) / 2
+}
+
+test "the area of fractions is exact, even between edges that no float holds" {
+  expect Curve.flat(Range(400.1, 400.4), Fraction(1, 3)).area() == Fraction(1, 10)
+}
+
+test "floats convert to fractions and back" {
+  floats = Curve(Bins([400, 500, 700]), [0.1, 1e300])
+  fractions = Curve<Fraction>.from_floats(floats)
+  expect fractions.at(400) == Fraction(1, 10)
+  expect fractions.to_floats() == floats
+}
+
+test "a number that's too large for a float is refused" {
+  expect Curve.flat(Range(400, 700), F64.max_value()).area() fails :overflow
+  large = Fraction.from_float(1e300) else panic("it's finite")
+  expect Curve.flat(Range(400, 700), large.mul(large)).to_floats() fails :overflow
+}

@@ -1,0 +1,65 @@
+// The numbers that a curve can hold: F64s, which are fast, or Fractions, which are exact.
+
+import ./fraction { Fraction }
+import ./problem { Problem }
+
+pub trait Sample: Owned + Copy {
+  zero() -> Self uses nothing
+  one() -> Self uses nothing
+
+  from_float(number: F64) -> Self? uses nothing
+    claim if result is some(sample) { sample.is_finite() }
+
+  to_float(self) -> F64? uses nothing
+  add(self, other: Self) -> Self uses nothing
+  sub(self, other: Self) -> Self uses nothing
+  mul(self, other: Self) -> Self uses nothing
+
+  div(self, other: Self) -> Self uses nothing
+    require not other.is_zero()
+
+  is_zero(self) -> Bool uses nothing
+  is_finite(self) -> Bool uses nothing
+  is_at_most(self, other: Self) -> Bool uses nothing
+}
+
+pub F64 is Sample {
+  fn zero() -> F64 { 0.0 }
+  fn one() -> F64 { 1.0 }
+
+  fn from_float(number: F64) -> F64? {
+    if number.is_finite() { number } else { none }
+  }
+
+  fn to_float(self) -> F64? {
+    if @is_finite() { self } else { none }
+  }
+
+  fn add(self, other: F64) -> F64 { self + other }
+  fn sub(self, other: F64) -> F64 { self - other }
+  fn mul(self, other: F64) -> F64 { self * other }
+  fn div(self, other: F64) -> F64 { self / other }
+  fn is_zero(self) -> Bool { self == 0 }
+  fn is_finite(self) -> Bool { @is_finite() }
+  fn is_at_most(self, other: F64) -> Bool { self <= other }
+}
+
+pub Fraction is Sample {
+  fn zero() -> Fraction { Fraction.from_int(0) }
+  fn one() -> Fraction { Fraction.from_int(1) }
+  fn from_float(number: F64) -> Fraction? { Fraction.from_float(number) }
+  fn to_float(self) -> F64? { @to_float() }
+  fn add(self, other: Fraction) -> Fraction { @add(other) }
+  fn sub(self, other: Fraction) -> Fraction { @sub(other) }
+  fn mul(self, other: Fraction) -> Fraction { @mul(other) }
+  fn div(self, other: Fraction) -> Fraction { @div(other) }
+  fn is_zero(self) -> Bool { @is_zero() }
+  fn is_finite(self) -> Bool { true }
+  fn is_at_most(self, other: Fraction) -> Bool { @is_at_most(other) }
+}
+
+// Passes a result on, unless floats overflowed on the way to it.
+pub fn finite<N: Sample>(take number: N) -> N fails Problem {
+  if not number.is_finite() { fail :overflow }
+  number
+}
