@@ -14,3 +14,4 @@ pub type Fraction = fraction.Fraction
 pub type Problem = problem.Problem
 pub trait Sample = sample.Sample
 pub type Curve<N: Sample = F64> = curve.Curve<N>
+pub type Extension = curve.Extension

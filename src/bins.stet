@@ -1,5 +1,7 @@
 // Ranges of wavelength, and the bins that they're cut into. Wavelengths are in nanometers.
 
+part alignment
+
 import ./problem { Problem }
 
 pub type Range { pub readonly low: F64, pub readonly high: F64 }

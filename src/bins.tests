@@ -30,3 +30,10 @@ test "a range covers itself, and nothing that sticks out of it" {
   expect not visible.covers(Range(379, 700)) and not visible.covers(Range(400, 781))
   expect Range(600, 780).spanning(Range(380, 400)) == visible
 }
+
+test "aligning cuts bins at the other side's edges, and leaves no empty piece" {
+  alignment = Bins([400, 500, 700]).align(Bins([450, 500, 600]))
+  expect alignment.bins == Bins([400, 450, 500, 600, 700])
+  expect alignment.pieces.map(piece => piece.own) == [0, 0, 1, 1]
+  expect alignment.pieces.map(piece => piece.other) == [-1, 0, 1, 2]
+}

@@ -12,6 +12,10 @@ pub type Curve<N: Sample = F64> { pub readonly bins: Bins, pub readonly values: 
 
 pub Curve is Equal
 
+// What to assume about a curve beyond its ends: that it's zero, or keeps its value at the nearest
+// end. Every call that takes one fails with `:uncovered` if it needs one and is given none.
+pub type Extension = zero | nearest
+
 pub fn Curve.new(take bins: Bins, take values: List<N>) -> Curve<N> fails Problem {
   if values.size != bins.count() { fail :wrong_count(bins.count(), values.size) }
   if values.find_where(value => not value.is_finite()) is some(i) { fail :not_finite(bins.bin(i)) }
@@ -32,6 +36,39 @@ pub fn Curve.range(self) -> Range { @bins.range() }
 
 // Returns none outside the curve's range.
 pub fn Curve.at(self, wavelength: F64) -> N? { @values[try @bins.find(wavelength)] }
+
+// Crops or extends the curve to a range.
+pub fn Curve.over(self, range: Range, extension: Extension? = none) -> Curve<N> fails Problem {
+  Curve.flat(range, N.zero()).combine(self, extension, (_, value) => value)
+}
+
+// Applies `operation` to the two curves' values at every wavelength in this curve's range.
+internal fn Curve.combine(
+  self,
+  other: Curve<N>,
+  extension: Extension?,
+  operation: pure fn(N, N) -> N,
+) -> Curve<N> fails Problem {
+  if extension is none and not other.range().covers(@range()) {
+    fail :uncovered(@range(), other.range())
+  }
+
+  alignment = @bins.align(other.bins)
+  values = alignment.pieces.map(
+    piece => operation(@values[piece.own], other.extended_value(piece.other, extension))
+  )
+  if not values.all(value => value.is_finite()) { fail :overflow }
+  Curve { bins: alignment.bins, values }
+}
+
+// Returns a bin's value, or the extension's if the index is past either end.
+fn Curve.extended_value(self, index: Int, extension: Extension?) -> N {
+  if 0 <= index < @values.size { return @values[index] }
+  match extension else panic("a curve with no extension was checked to cover the range") {
+    :zero => N.zero()
+    :nearest => @values[if index < 0 { 0 } else { @values.size - 1 }]
+  }
+}
 
 // Returns the sum of each bin's value times its width.
 pub fn Curve.area(self) -> N fails Problem {

@@ -1,4 +1,5 @@
 import ./fraction { Fraction }
+import ./sketches { Sketch, probes }
 
 test "a curve is level across each bin, and unknown outside them" {
   curve = Curve(Bins([400, 500, 700]), [2.0, -0.5])
@@ -36,4 +37,35 @@ test "a number that's too large for a float is refused" {
   expect Curve.flat(Range(400, 700), F64.max_value()).area() fails :overflow
   large = Fraction.from_float(1e300) else panic("it's finite")
   expect Curve.flat(Range(400, 700), large.mul(large)).to_floats() fails :overflow
+}
+
+test "cropping keeps the part that's asked for" {
+  curve = Curve(Bins([400, 500, 600, 700]), [1.0, 2.0, 3.0])
+  expect curve.over(Range(450, 600)) == Curve(Bins([450, 500, 600]), [1.0, 2.0])
+  expect curve.over(curve.range()) == curve
+}
+
+test "a curve is only extended in the way that the caller says" {
+  curve = Curve(Bins([400, 500, 700]), [1.0, 2.0])
+  wider = Bins([380, 400, 500, 700, 780])
+  expect curve.over(wider.range(), :zero) == Curve(wider, [0.0, 1.0, 2.0, 0.0])
+  expect curve.over(wider.range(), :nearest) == Curve(wider, [1.0, 1.0, 2.0, 2.0])
+  expect curve.over(Range(800, 900), :nearest) == Curve.flat(Range(800, 900), 2.0)
+  expect curve.over(wider.range()) fails :uncovered(needed, known)
+    and needed == wider.range()
+    and known == curve.range()
+}
+
+test "a combination is right at every wavelength" (
+  first: Sketch,
+  second: Sketch,
+  extension: Extension,
+) {
+  difference =
+    first.curve<Fraction>().combine(second.curve<Fraction>(), extension, (a, b) => a.sub(b))
+  expect difference.range() == first.bins().range()
+  for wavelength in probes(difference.range()) {
+    expected = first.percent_at(wavelength, extension) - second.percent_at(wavelength, extension)
+    expect difference.at(wavelength) == Fraction(expected, 100)
+  }
 }

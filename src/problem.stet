@@ -9,6 +9,7 @@ pub type Problem =
   | wrong_count(Int, Int)  // The number of bins, and the number of values.
   | not_finite(Range)
   | overflow
+  | uncovered(Range, Range)  // The range that's needed, and the range that the curve has.
 
 Problem is Shown {
   fn text(self) -> Text {
@@ -20,6 +21,8 @@ Problem is Shown {
         "the bins need {needed.with_noun("value", "values")}, not {given}"
       :not_finite(bin) => "the value for {bin} isn't finite"
       :overflow => "a number grew too large for a float"
+      :uncovered(needed, known) =>
+        "a curve from {known} doesn't cover {needed}: say how to extend it"
     }
   }
 }
