@@ -32,6 +32,14 @@ pub fn Curve.flat(range: Range, take value: N) -> Curve<N> fails Problem {
   Curve(Bins.single(range), [value])
 }
 
+// Makes a curve of values that were worked out from finite ones, and so can only have overflowed.
+fn Curve.computed(take bins: Bins, take values: List<N>) -> Curve<N> fails Problem {
+  require values.size == bins.count()
+
+  if not values.all(value => value.is_finite()) { fail :overflow }
+  Curve { bins, values }
+}
+
 pub fn Curve.range(self) -> Range { @bins.range() }
 
 // Returns none outside the curve's range.
@@ -57,8 +65,7 @@ internal fn Curve.combine(
   values = alignment.pieces.map(
     piece => operation(@values[piece.own], other.extended_value(piece.other, extension))
   )
-  if not values.all(value => value.is_finite()) { fail :overflow }
-  Curve { bins: alignment.bins, values }
+  Curve.computed(alignment.bins, values)
 }
 
 // Returns a bin's value, or the extension's if the index is past either end.
@@ -75,6 +82,25 @@ pub fn Curve.area(self) -> N fails Problem {
   var total = N.zero()
   for i, value in @values { total = total.add(value.mul(width<N>(@bins.bin(i)))) }
   finite(total)
+}
+
+// Moves the curve to other bins, and keeps its area. Each new bin gets the curve's mean over it.
+// The bins have to span the same range, since fewer wavelengths would lose some of the area, and
+// more would be a guess.
+pub fn Curve.rebinned(self, bins: Bins) -> Curve<N> fails Problem {
+  if bins.range() != @range() { fail :different_range(bins.range(), @range()) }
+
+  // Widths are added up alongside the areas, so that both round alike, and a mean of floats that
+  // are at most 1 can't come out above 1.
+  var areas = List.filled(bins.count(), N.zero()), widths = List.filled(bins.count(), N.zero())
+  alignment = bins.align(@bins)
+  for i, piece in alignment.pieces {
+    piece_width = width<N>(alignment.bins.bin(i))
+    areas[piece.own] = areas[piece.own].add(@values[piece.other].mul(piece_width))
+    widths[piece.own] = finite(widths[piece.own].add(piece_width))
+  }
+
+  Curve.computed(bins, List.filled_by(bins.count(), i => areas[i].div(widths[i])))
 }
 
 // The ends are converted before they're subtracted, so that for fractions the widths of a range's

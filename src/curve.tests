@@ -1,5 +1,5 @@
 import ./fraction { Fraction }
-import ./sketches { Sketch, probes }
+import ./sketches { Cut, Sketch, probes }
 
 test "a curve is level across each bin, and unknown outside them" {
   curve = Curve(Bins([400, 500, 700]), [2.0, -0.5])
@@ -68,4 +68,40 @@ test "a combination is right at every wavelength" (
     expected = first.percent_at(wavelength, extension) - second.percent_at(wavelength, extension)
     expect difference.at(wavelength) == Fraction(expected, 100)
   }
+}
+
+test "a new bin gets the mean of what it overlaps" {
+  curve = Curve(Bins([400, 500, 700]), [Fraction(1), Fraction(2)])
+  expect curve.rebinned(Bins([400, 550, 600, 700])).values
+    == [Fraction(4, 3), Fraction(2), Fraction(2)]
+}
+
+test "rebinning won't drop or invent part of a curve" {
+  curve = Curve.flat(Range(400, 700), 1.0)
+  expect curve.rebinned(Bins([each(399.0, 401.0), 700])) fails :different_range(_, _)
+  expect curve.rebinned(Bins([400, each(699.0, 701.0)])) fails :different_range(_, _)
+}
+
+test "rebinning fractions keeps the area exactly, in all and in each new bin" (
+  sketch: Sketch,
+  cuts: List<Cut>,
+) {
+  (before, bins) = (sketch.curve<Fraction>(), sketch.recut(cuts))
+  after = before.rebinned(bins)
+  expect after.bins == bins
+  expect after.area() == Fraction(sketch.steps.sum(step => step.width * step.percent), 1000)
+  for i in 0..bins.count() {
+    expect after.over(bins.bin(i)).area() == before.over(bins.bin(i)).area()
+  }
+}
+
+test "rebinning floats gives the exact values, to within rounding" (
+  sketch: Sketch,
+  cuts: List<Cut>,
+) {
+  exact = sketch.curve<Fraction>().rebinned(sketch.recut(cuts)).to_floats()
+  rounded = sketch.curve<F64>().rebinned(sketch.recut(cuts))
+  expect every i, value in exact.values { rounded.values[i].is_near(value, 1e-11 * value) }
+  area = sketch.curve<F64>().area()
+  expect rounded.area().is_near(area, 1e-14 * area)
 }

@@ -9,7 +9,8 @@ pub type Problem =
   | wrong_count(Int, Int)  // The number of bins, and the number of values.
   | not_finite(Range)
   | overflow
-  | uncovered(Range, Range)  // The range that's needed, and the range that the curve has.
+  | uncovered(Range, Range)        // The range that's needed, and the range that the curve has.
+  | different_range(Range, Range)  // The range of the new bins, and the range of the curve.
 
 Problem is Shown {
   fn text(self) -> Text {
@@ -23,6 +24,8 @@ Problem is Shown {
       :overflow => "a number grew too large for a float"
       :uncovered(needed, known) =>
         "a curve from {known} doesn't cover {needed}: say how to extend it"
+      :different_range(asked, known) =>
+        "bins from {asked} don't fit a curve from {known}: crop or extend it first"
     }
   }
 }

@@ -6,6 +6,7 @@ import ./sample { Sample }
 
 pub type Percent = Int where 0 <= it <= 100
 pub type Tenths = Int where 1 <= it <= 7
+pub type Cut = Int where 0 <= it <= 40  // In eighths of a nanometer above 400.
 
 // Wavelengths are tenths of a nanometer above 400, which floats can't hold exactly. They're few, so
 // that two sketches often share edges.
@@ -44,4 +45,11 @@ pub fn probes(range: Range) -> List<F64> {
   List
     .filled_by(50, tenths => nanometers(tenths) + 0.05)
     .filter(probe => range.low < probe < range.high)
+}
+
+// Returns other bins for the sketch's range, with an edge at each of the cuts that's inside it.
+pub fn Sketch.recut(self, cuts: [Cut]) -> Bins {
+  range = @bins().range()
+  inner = Set.of(cuts).keys().sorted().map(cut => 400 + F64(cut) / 8)
+  Bins([range.low] + inner.filter(edge => range.low < edge < range.high) + [range.high])
 }
