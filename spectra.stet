@@ -5,6 +5,7 @@ pub module
 import ./src/bins
 import ./src/curve
 import ./src/fraction
+import ./src/light
 import ./src/problem
 import ./src/sample
 
@@ -15,3 +16,4 @@ pub type Problem = problem.Problem
 pub trait Sample = sample.Sample
 pub type Curve<N: Sample = F64> = curve.Curve<N>
 pub type Extension = curve.Extension
+pub type Light<N: Sample = F64> = light.Light<N>

@@ -3,7 +3,7 @@
 
 import ./bins { Bins, Range }
 import ./problem { Problem }
-import ./sample { Sample, finite }
+import ./sample { Sample, finite, is_amount }
 
 // The curve is level across each bin, and unknown outside its range.
 pub type Curve<N: Sample = F64> { pub readonly bins: Bins, pub readonly values: List<N> }
@@ -40,6 +40,10 @@ fn Curve.computed(take bins: Bins, take values: List<N>) -> Curve<N> fails Probl
   Curve { bins, values }
 }
 
+internal fn Curve.check_not_negative(self) fails Problem {
+  if @values.find_where(value => not is_amount(value)) is some(i) { fail :negative(@bins.bin(i)) }
+}
+
 pub fn Curve.range(self) -> Range { @bins.range() }
 
 // Returns none outside the curve's range.
@@ -48,6 +52,10 @@ pub fn Curve.at(self, wavelength: F64) -> N? { @values[try @bins.find(wavelength
 // Crops or extends the curve to a range.
 pub fn Curve.over(self, range: Range, extension: Extension? = none) -> Curve<N> fails Problem {
   Curve.flat(range, N.zero()).combine(self, extension, (_, value) => value)
+}
+
+internal fn Curve.map(self, operation: pure fn(N) -> N) -> Curve<N> fails Problem {
+  Curve.computed(@bins, @values.map(operation))
 }
 
 // Applies `operation` to the two curves' values at every wavelength in this curve's range.
@@ -101,6 +109,11 @@ pub fn Curve.rebinned(self, bins: Bins) -> Curve<N> fails Problem {
   }
 
   Curve.computed(bins, List.filled_by(bins.count(), i => areas[i].div(widths[i])))
+}
+
+// Divides each value by the width of its bin.
+internal fn Curve.per_nanometer(self) -> Curve<N> fails Problem {
+  Curve.computed(@bins, List.filled_by(@values.size, i => @values[i].div(width<N>(@bins.bin(i)))))
 }
 
 // The ends are converted before they're subtracted, so that for fractions the widths of a range's

@@ -11,6 +11,8 @@ pub type Problem =
   | overflow
   | uncovered(Range, Range)        // The range that's needed, and the range that the curve has.
   | different_range(Range, Range)  // The range of the new bins, and the range of the curve.
+  | negative(Range)
+  | bad_amount
 
 Problem is Shown {
   fn text(self) -> Text {
@@ -26,6 +28,8 @@ Problem is Shown {
         "a curve from {known} doesn't cover {needed}: say how to extend it"
       :different_range(asked, known) =>
         "bins from {asked} don't fit a curve from {known}: crop or extend it first"
+      :negative(bin) => "the value for {bin} is negative"
+      :bad_amount => "a factor, thickness, amount or tolerance is negative or isn't finite"
     }
   }
 }

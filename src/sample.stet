@@ -58,6 +58,10 @@ pub Fraction is Sample {
   fn is_at_most(self, other: Fraction) -> Bool { @is_at_most(other) }
 }
 
+pub fn is_amount<N: Sample>(number: N) -> Bool {
+  number.is_finite() and N.zero().is_at_most(number)
+}
+
 // Passes a result on, unless floats overflowed on the way to it.
 pub fn finite<N: Sample>(take number: N) -> N fails Problem {
   if not number.is_finite() { fail :overflow }

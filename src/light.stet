@@ -1,0 +1,51 @@
+// Light, as it leaves a lamp, a filter or a surface.
+
+import ./bins { Bins, Range }
+import ./curve { Curve, Extension }
+import ./problem { Problem }
+import ./sample { Sample, is_amount }
+
+// The density is energy per nanometer, in any unit, so it doesn't depend on how wide the bins are.
+pub type Light<N: Sample = F64> { pub readonly density: Curve<N> }
+  where density.values.all(value => is_amount(value))
+
+pub Light is Equal
+
+pub fn Light.new(take density: Curve<N>) -> Light<N> fails Problem {
+  density.check_not_negative()
+  Light { density }
+}
+
+// Makes a light from the total energy in each bin, as a spectrometer counts it.
+pub fn Light.from_energies(take bins: Bins, take energies: List<N>) -> Light<N> fails Problem {
+  totals = Curve(bins, energies)
+  totals.check_not_negative()
+  Light { density: totals.per_nanometer() }
+}
+
+pub fn Light.range(self) -> Range { @density.range() }
+
+pub fn Light.energy(self) -> N fails Problem { @density.area() }
+
+// Crops or extends the light to a range.
+pub fn Light.over(self, range: Range, extension: Extension? = none) -> Light<N> fails Problem {
+  Light { density: @density.over(range, extension) }
+}
+
+// Moves the light to other bins that span the same range, and keeps its energy.
+pub fn Light.rebinned(self, bins: Bins) -> Light<N> fails Problem {
+  Light { density: @density.rebinned(bins) }
+}
+
+// Dims or brightens the light.
+pub fn Light.scaled(self, factor: N) -> Light<N> fails Problem {
+  if not is_amount(factor) { fail :bad_amount }
+  Light { density: @density.map(value => value.mul(factor)) }
+}
+
+// Returns both lights shining together. Each has to cover the other's range or be extended to it,
+// so that none of either is lost.
+pub fn Light.plus(self, other: Light<N>, extension: Extension? = none) -> Light<N> fails Problem {
+  widened = @density.over(@range().spanning(other.range()), extension)
+  Light { density: widened.combine(other.density, extension, (a, b) => a.add(b)) }
+}
