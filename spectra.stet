@@ -4,6 +4,7 @@ pub module
 
 import ./src/bins
 import ./src/curve
+import ./src/filter
 import ./src/fraction
 import ./src/light
 import ./src/problem
@@ -17,3 +18,4 @@ pub trait Sample = sample.Sample
 pub type Curve<N: Sample = F64> = curve.Curve<N>
 pub type Extension = curve.Extension
 pub type Light<N: Sample = F64> = light.Light<N>
+pub type Filter<N: Sample = F64> = filter.Filter<N>

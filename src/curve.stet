@@ -3,7 +3,7 @@
 
 import ./bins { Bins, Range }
 import ./problem { Problem }
-import ./sample { Sample, finite, is_amount }
+import ./sample { Sample, finite, is_amount, is_share }
 
 // The curve is level across each bin, and unknown outside its range.
 pub type Curve<N: Sample = F64> { pub readonly bins: Bins, pub readonly values: List<N> }
@@ -42,6 +42,11 @@ fn Curve.computed(take bins: Bins, take values: List<N>) -> Curve<N> fails Probl
 
 internal fn Curve.check_not_negative(self) fails Problem {
   if @values.find_where(value => not is_amount(value)) is some(i) { fail :negative(@bins.bin(i)) }
+}
+
+internal fn Curve.check_shares(self) fails Problem {
+  @check_not_negative()
+  if @values.find_where(value => not is_share(value)) is some(i) { fail :above_one(@bins.bin(i)) }
 }
 
 pub fn Curve.range(self) -> Range { @bins.range() }

@@ -2,6 +2,7 @@
 
 import ./bins { Bins, Range }
 import ./curve { Curve, Extension }
+import ./filter { Filter }
 import ./problem { Problem }
 import ./sample { Sample, is_amount }
 
@@ -48,4 +49,11 @@ pub fn Light.scaled(self, factor: N) -> Light<N> fails Problem {
 pub fn Light.plus(self, other: Light<N>, extension: Extension? = none) -> Light<N> fails Problem {
   widened = @density.over(@range().spanning(other.range()), extension)
   Light { density: widened.combine(other.density, extension, (a, b) => a.add(b)) }
+}
+
+// Returns what a filter lets through. The filter has to cover the light's range or be extended to
+// it.
+pub fn Light.through(self, filter: Filter<N>, extension: Extension? = none) -> Light<N>
+    fails Problem {
+  Light { density: @density.combine(filter.transmittance, extension, (a, b) => a.mul(b)) }
 }

@@ -13,6 +13,7 @@ pub type Problem =
   | different_range(Range, Range)  // The range of the new bins, and the range of the curve.
   | negative(Range)
   | bad_amount
+  | above_one(Range)
 
 Problem is Shown {
   fn text(self) -> Text {
@@ -30,6 +31,7 @@ Problem is Shown {
         "bins from {asked} don't fit a curve from {known}: crop or extend it first"
       :negative(bin) => "the value for {bin} is negative"
       :bad_amount => "a factor, thickness, amount or tolerance is negative or isn't finite"
+      :above_one(bin) => "the value for {bin} is above 1, so it would add light"
     }
   }
 }

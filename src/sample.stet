@@ -62,6 +62,8 @@ pub fn is_amount<N: Sample>(number: N) -> Bool {
   number.is_finite() and N.zero().is_at_most(number)
 }
 
+pub fn is_share<N: Sample>(number: N) -> Bool { is_amount(number) and number.is_at_most(N.one()) }
+
 // Passes a result on, unless floats overflowed on the way to it.
 pub fn finite<N: Sample>(take number: N) -> N fails Problem {
   if not number.is_finite() { fail :overflow }

@@ -1,0 +1,45 @@
+// Passive filters, such as gels, tinted glass and dye in water.
+
+import ./bins { Bins, Range }
+import ./curve { Curve, Extension }
+import ./problem { Problem }
+import ./sample { Sample, is_amount, is_share }
+
+// The transmittance is the share of the light that gets through, from 0 to 1.
+pub type Filter<N: Sample = F64> { pub readonly transmittance: Curve<N> }
+  where transmittance.values.all(value => is_share(value))
+
+pub Filter is Equal
+
+pub fn Filter.new(take transmittance: Curve<N>) -> Filter<N> fails Problem {
+  transmittance.check_shares()
+  Filter { transmittance }
+}
+
+pub fn Filter.range(self) -> Range { @transmittance.range() }
+
+// Crops or extends the filter to a range.
+pub fn Filter.over(self, range: Range, extension: Extension? = none) -> Filter<N> fails Problem {
+  Filter { transmittance: @transmittance.over(range, extension) }
+}
+
+// Moves the filter to other bins that span the same range. It passes as much of a flat light as it
+// did, but coarser bins change what it does to other lights.
+pub fn Filter.rebinned(self, bins: Bins) -> Filter<N> fails Problem {
+  Filter { transmittance: @transmittance.rebinned(bins) }
+}
+
+// Returns one filter behind the other, with no light reflected between them. Each has to cover the
+// other's range or be extended to it.
+pub fn Filter.stacked(self, other: Filter<N>, extension: Extension? = none) -> Filter<N>
+    fails Problem {
+  widened = @transmittance.over(@range().spanning(other.range()), extension)
+  Filter { transmittance: widened.combine(other.transmittance, extension, (a, b) => a.mul(b)) }
+}
+
+// Returns the same material, `ratio` times as thick. By the Beer-Lambert law, that multiplies its
+// absorbance. The result holds floats, since a power of a fraction needn't be a fraction.
+pub fn Filter.at_thickness(self, ratio: F64) -> Filter<F64> fails Problem {
+  if not is_amount(ratio) { fail :bad_amount }
+  Filter { transmittance: @transmittance.to_floats().map(share => share.pow(ratio)) }
+}
