@@ -9,6 +9,7 @@ import ./src/fraction
 import ./src/light
 import ./src/problem
 import ./src/sample
+import ./src/surface
 
 pub type Range = bins.Range
 pub type Bins = bins.Bins
@@ -19,3 +20,4 @@ pub type Curve<N: Sample = F64> = curve.Curve<N>
 pub type Extension = curve.Extension
 pub type Light<N: Sample = F64> = light.Light<N>
 pub type Filter<N: Sample = F64> = filter.Filter<N>
+pub type Surface<N: Sample = F64> = surface.Surface<N>

@@ -63,6 +63,11 @@ internal fn Curve.map(self, operation: pure fn(N) -> N) -> Curve<N> fails Proble
   Curve.computed(@bins, @values.map(operation))
 }
 
+// Multiplies the two curves, over this one's range.
+internal fn Curve.product(self, other: Curve<N>, extension: Extension?) -> Curve<N> fails Problem {
+  @combine(other, extension, (a, b) => a.mul(b))
+}
+
 // Applies `operation` to the two curves' values at every wavelength in this curve's range.
 internal fn Curve.combine(
   self,

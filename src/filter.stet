@@ -34,7 +34,7 @@ pub fn Filter.rebinned(self, bins: Bins) -> Filter<N> fails Problem {
 pub fn Filter.stacked(self, other: Filter<N>, extension: Extension? = none) -> Filter<N>
     fails Problem {
   widened = @transmittance.over(@range().spanning(other.range()), extension)
-  Filter { transmittance: widened.combine(other.transmittance, extension, (a, b) => a.mul(b)) }
+  Filter { transmittance: widened.product(other.transmittance, extension) }
 }
 
 // Returns the same material, `ratio` times as thick. By the Beer-Lambert law, that multiplies its

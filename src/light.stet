@@ -5,6 +5,7 @@ import ./curve { Curve, Extension }
 import ./filter { Filter }
 import ./problem { Problem }
 import ./sample { Sample, is_amount }
+import ./surface { Surface }
 
 // The density is energy per nanometer, in any unit, so it doesn't depend on how wide the bins are.
 pub type Light<N: Sample = F64> { pub readonly density: Curve<N> }
@@ -55,5 +56,12 @@ pub fn Light.plus(self, other: Light<N>, extension: Extension? = none) -> Light<
 // it.
 pub fn Light.through(self, filter: Filter<N>, extension: Extension? = none) -> Light<N>
     fails Problem {
-  Light { density: @density.combine(filter.transmittance, extension, (a, b) => a.mul(b)) }
+  Light { density: @density.product(filter.transmittance, extension) }
+}
+
+// Returns what a surface gives back. The surface has to cover the light's range or be extended to
+// it.
+pub fn Light.reflected_by(self, surface: Surface<N>, extension: Extension? = none) -> Light<N>
+    fails Problem {
+  Light { density: @density.product(surface.reflectance, extension) }
 }
