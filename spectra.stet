@@ -7,6 +7,7 @@ import ./src/curve
 import ./src/filter
 import ./src/fraction
 import ./src/light
+import ./src/observer
 import ./src/problem
 import ./src/sample
 import ./src/surface
@@ -21,3 +22,4 @@ pub type Extension = curve.Extension
 pub type Light<N: Sample = F64> = light.Light<N>
 pub type Filter<N: Sample = F64> = filter.Filter<N>
 pub type Surface<N: Sample = F64> = surface.Surface<N>
+pub type Observer<N: Sample = F64> = observer.Observer<N>

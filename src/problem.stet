@@ -14,6 +14,7 @@ pub type Problem =
   | negative(Range)
   | bad_amount
   | above_one(Range)
+  | no_channels
 
 Problem is Shown {
   fn text(self) -> Text {
@@ -32,6 +33,7 @@ Problem is Shown {
       :negative(bin) => "the value for {bin} is negative"
       :bad_amount => "a factor, thickness, amount or tolerance is negative or isn't finite"
       :above_one(bin) => "the value for {bin} is above 1, so it would add light"
+      :no_channels => "an observer needs at least one channel"
     }
   }
 }
