@@ -23,3 +23,4 @@ pub type Light<N: Sample = F64> = light.Light<N>
 pub type Filter<N: Sample = F64> = filter.Filter<N>
 pub type Surface<N: Sample = F64> = surface.Surface<N>
 pub type Observer<N: Sample = F64> = observer.Observer<N>
+pub type Drift<N: Sample = F64> = observer.Drift<N>

@@ -54,3 +54,55 @@ test "a response is the sum over every wavelength" (
   (surface, light) = (Surface(paint.curve<Fraction>()), Light(lamp.curve<Fraction>()))
   expect observer.surface_response(surface, light, extension) == expected
 }
+
+fn halves(blue: Int, red: Int) -> Curve<Fraction> {
+  Curve(Bins([400, 550, 700]), [Fraction(blue, 10), Fraction(red, 10)])
+}
+
+test "the lights that part a pair are listed, and no others" {
+  eye = Observer([halves(10, 10)])
+  (neutral, bluish, shop) = (Surface(halves(5, 5)), Surface(halves(7, 3)), Light(halves(1, 1)))
+  lights = [halves(9, 9), halves(1, 3), halves(0, 0), halves(1, 0)].map(curve => Light(curve))
+  (warm, blue) = (
+    Drift { light: 1, difference: Fraction(1, 10) },
+    Drift { light: 3, difference: Fraction(1, 5) },
+  )
+  expect eye.drifts(neutral, bluish, shop, lights, Fraction(0)) == [warm, blue]
+
+  // A difference of exactly the tolerance is still a match.
+  expect eye.drifts(neutral, bluish, shop, lights, Fraction(1, 10)) == [blue]
+  expect eye.drifts(neutral, bluish, shop, [], Fraction(0)).is_empty()
+  expect eye.drifts(neutral, bluish, lights[3], lights, Fraction(1, 10)) fails :no_match
+}
+
+test "drifts aren't worked out from a bad tolerance or a short curve" {
+  (paint, short, shop) = (gray(400, 700), gray(400, 650), white(400, 700))
+  expect dichromat().drifts(paint, paint, shop, [], each(-0.1, F64.nan())) fails :bad_amount
+  expect dichromat().drifts(paint, short, shop, [], 0.01) fails :uncovered(_, _)
+  expect dichromat().drifts(short, paint, shop, [], 0.01) fails :uncovered(_, _)
+  expect dichromat().drifts(paint, paint, shop, [white(450, 700)], 0.01) fails :uncovered(_, _)
+  expect dichromat().drifts(paint, short, shop, [white(450, 700)], 0, :nearest).is_empty()
+}
+
+test "the worst channel decides, and negative sensitivities don't cancel out of its scale" {
+  (neutral, bluish, shop) = (Surface(halves(5, 5)), Surface(halves(7, 3)), Light(halves(1, 1)))
+  eye = Observer([halves(10, 10), halves(10, -10), halves(3, 1)])
+  expect eye.difference(neutral, bluish, shop) == Fraction(1, 5)
+}
+
+test "a difference is the gap in responses over white's, however bright the light" (
+  channel: Sketch,
+  lamp: Sketch,
+  a: Sketch,
+  b: Sketch,
+) {
+  (eye, light) = (Observer([channel.curve<Fraction>()]), Light(lamp.curve<Fraction>()))
+  (first, second) = (Surface(a.curve<Fraction>()), Surface(b.curve<Fraction>()))
+  difference = eye.difference(first, second, light, :nearest)
+  gap = eye.surface_response(first, light, :nearest)[0]
+    .sub(eye.surface_response(second, light, :nearest)[0])
+  scaled = difference.mul(eye.response(light, :nearest)[0])
+  expect scaled.mul(scaled) == gap.mul(gap)
+  expect Fraction(0).is_at_most(difference) and difference.is_at_most(Fraction(1))
+  expect eye.difference(second, first, light.scaled(Fraction(1000)), :nearest) == difference
+}

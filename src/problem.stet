@@ -15,6 +15,7 @@ pub type Problem =
   | bad_amount
   | above_one(Range)
   | no_channels
+  | no_match
 
 Problem is Shown {
   fn text(self) -> Text {
@@ -34,6 +35,7 @@ Problem is Shown {
       :bad_amount => "a factor, thickness, amount or tolerance is negative or isn't finite"
       :above_one(bin) => "the value for {bin} is above 1, so it would add light"
       :no_channels => "an observer needs at least one channel"
+      :no_match => "the pair doesn't match under the light that it was said to"
     }
   }
 }

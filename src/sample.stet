@@ -64,6 +64,10 @@ pub fn is_amount<N: Sample>(number: N) -> Bool {
 
 pub fn is_share<N: Sample>(number: N) -> Bool { is_amount(number) and number.is_at_most(N.one()) }
 
+pub fn magnitude<N: Sample>(number: N) -> N {
+  if N.zero().is_at_most(number) { number } else { N.zero().sub(number) }
+}
+
 // Passes a result on, unless floats overflowed on the way to it.
 pub fn finite<N: Sample>(take number: N) -> N fails Problem {
   if not number.is_finite() { fail :overflow }
