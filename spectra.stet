@@ -8,6 +8,7 @@ import ./src/filter
 import ./src/fraction
 import ./src/light
 import ./src/observer
+import ./src/pigment
 import ./src/problem
 import ./src/sample
 import ./src/surface
@@ -24,3 +25,4 @@ pub type Filter<N: Sample = F64> = filter.Filter<N>
 pub type Surface<N: Sample = F64> = surface.Surface<N>
 pub type Observer<N: Sample = F64> = observer.Observer<N>
 pub type Drift<N: Sample = F64> = observer.Drift<N>
+pub type Pigment = pigment.Pigment

@@ -49,6 +49,11 @@ internal fn Curve.check_shares(self) fails Problem {
   if @values.find_where(value => not is_share(value)) is some(i) { fail :above_one(@bins.bin(i)) }
 }
 
+// Returns the first bin whose value is zero.
+internal fn Curve.first_zero(self) -> Range? {
+  @bins.bin(try @values.find_where(value => value.is_zero()))
+}
+
 pub fn Curve.range(self) -> Range { @bins.range() }
 
 // Returns none outside the curve's range.

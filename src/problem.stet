@@ -16,6 +16,9 @@ pub type Problem =
   | above_one(Range)
   | no_channels
   | no_match
+  | nothing_to_blend
+  | perfect_black(Range)
+  | transparent(Range)
 
 Problem is Shown {
   fn text(self) -> Text {
@@ -36,6 +39,10 @@ Problem is Shown {
       :above_one(bin) => "the value for {bin} is above 1, so it would add light"
       :no_channels => "an observer needs at least one channel"
       :no_match => "the pair doesn't match under the light that it was said to"
+      :nothing_to_blend => "a blend needs some amount of a pigment"
+      :perfect_black(bin) =>
+        "the surface reflects nothing from {bin}, so its absorption is infinite"
+      :transparent(bin) => "the pigment is clear from {bin}, so no coat of it is opaque"
     }
   }
 }

@@ -1,0 +1,70 @@
+// Pigments and paints, which blend by the Kubelka-Munk model. Its reflectances have square roots in
+// them, so a pigment always holds floats.
+
+import ./bins { Range }
+import ./curve { Curve, Extension }
+import ./kubelka_munk
+import ./problem { Problem }
+import ./sample { finite, is_amount }
+import ./surface { Surface }
+
+// The model's K and S, per unit of thickness. Any unit will do, if all of the pigments share it.
+pub type Pigment { pub readonly absorption: Curve, pub readonly scattering: Curve }
+  where absorption.range() == scattering.range()
+    and absorption.values.all(value => is_amount(value))
+    and scattering.values.all(value => is_amount(value))
+
+pub Pigment is Equal
+
+// The curves can be on different bins, but have to span the same range.
+pub fn Pigment.new(take absorption: Curve, take scattering: Curve) -> Pigment fails Problem {
+  if scattering.range() != absorption.range() {
+    fail :different_range(scattering.range(), absorption.range())
+  }
+
+  absorption.check_not_negative()
+  scattering.check_not_negative()
+  Pigment { absorption, scattering }
+}
+
+// Makes a pigment from the color of an opaque coat. That only shows the ratio K/S, so this takes S
+// to be 1, as if every paint scattered alike. It's known as the single-constant model.
+pub fn Pigment.from_surface(surface: Surface) -> Pigment fails Problem {
+  reflectance = surface.reflectance
+  if reflectance.first_zero() is some(bin) { fail :perfect_black(bin) }
+  Pigment {
+    absorption: reflectance.map(kubelka_munk.absorption_ratio),
+    scattering: Curve.flat(surface.range(), 1.0),
+  }
+}
+
+pub fn Pigment.range(self) -> Range { @absorption.range() }
+
+// Blends (pigment, amount) parts. Only the ratios of the amounts matter. Each pigment has to cover
+// the others' ranges or be extended to them.
+pub fn Pigment.blend(parts: [(Pigment, F64)], extension: Extension? = none) -> Pigment
+    fails Problem {
+  if not parts.all(((_, amount)) => is_amount(amount)) { fail :bad_amount }
+  total = finite(parts.sum(((_, amount)) => amount))
+  if total == 0 { fail :nothing_to_blend }
+
+  var span = parts[0].0.range()
+  for (pigment, _) in parts { span = span.spanning(pigment.range()) }
+
+  var absorption = Curve.flat(span, 0.0), scattering = Curve.flat(span, 0.0)
+  for (pigment, amount) in parts {
+    share = amount / total
+    absorption = absorption.combine(pigment.absorption, extension, (sum, k) => sum + share * k)
+    scattering = scattering.combine(pigment.scattering, extension, (sum, s) => sum + share * s)
+  }
+
+  Pigment { absorption, scattering }
+}
+
+// Returns a coat that's thick enough to hide what's under it. No coat is where the pigment neither
+// absorbs nor scatters, so that fails with `:transparent`.
+pub fn Pigment.opaque(self) -> Surface fails Problem {
+  hiding = @absorption.combine(@scattering, none, (k, s) => max(k, s))
+  if hiding.first_zero() is some(bin) { fail :transparent(bin) }
+  Surface(@absorption.combine(@scattering, none, (k, s) => kubelka_munk.opaque_reflectance(k, s)))
+}
