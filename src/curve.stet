@@ -91,6 +91,25 @@ internal fn Curve.combine(
   Curve.computed(alignment.bins, values)
 }
 
+// The same as `combine`, for three curves.
+internal fn Curve.combine_three(
+  self,
+  second: Curve<N>,
+  third: Curve<N>,
+  extension: Extension?,
+  operation: pure fn(N, N, N) -> N fails Problem,
+) -> Curve<N> fails Problem {
+  // Once the first is cut at every edge, the others take on exactly its bins.
+  firsts = @combine(second, extension, (a, _) => a).combine(third, extension, (a, _) => a)
+  seconds = firsts.combine(second, extension, (_, b) => b)
+  thirds = firsts.combine(third, extension, (_, c) => c)
+  values = List.filled_by(
+    firsts.values.size,
+    i => operation(firsts.values[i], seconds.values[i], thirds.values[i]),
+  )
+  Curve.computed(firsts.bins, values)
+}
+
 // Returns a bin's value, or the extension's if the index is past either end.
 fn Curve.extended_value(self, index: Int, extension: Extension?) -> N {
   if 0 <= index < @values.size { return @values[index] }

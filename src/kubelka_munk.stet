@@ -1,5 +1,8 @@
 // The Kubelka-Munk model at one wavelength, for an absorption K and a scattering S.
 
+import ./problem { Problem }
+import ./sample { finite }
+
 // Returns the reflectance of a layer that's too thick to see through. The usual form is
 // 1 + K/S - sqrt((K/S)^2 + 2 K/S), whose subtraction loses every digit for a dark paint.
 pub fn opaque_reflectance(absorption: F64, scattering: F64) -> F64 {
@@ -15,4 +18,27 @@ pub fn opaque_reflectance(absorption: F64, scattering: F64) -> F64 {
 // Returns the K/S of an opaque layer that has this reflectance.
 pub fn absorption_ratio(reflectance: F64) -> F64 {
   (1 - reflectance) * (1 - reflectance) / (2 * reflectance)
+}
+
+// Returns the reflectance of a layer over a ground that reflects `ground`. This is Kubelka's
+// hyperbolic solution, rearranged so that no term is negative. It then needs no clamp, and holds
+// when K or S is zero, where the usual form divides by zero.
+pub fn coat_reflectance(absorption: F64, scattering: F64, thickness: F64, ground: F64) -> F64
+    fails Problem {
+  require absorption >= 0, scattering >= 0, thickness >= 0, thickness.is_finite(), 0 <= ground <= 1
+
+  tested claim if succeeds { 0 <= result <= 1 }
+
+  strength = finite(absorption + 2 * scattering)
+  if strength == 0 { return ground }
+
+  decay = absorption.sqrt() * strength.sqrt()
+  depth = decay * thickness
+
+  // tanh(depth) / decay tends to the thickness, and is within rounding of it below this depth.
+  reach = if depth < 1e-8 { thickness } else { depth.tanh() / decay }
+  loss = depth.tanh() * (absorption / strength).sqrt()
+  returned = finite(scattering * reach) * (1 - ground) + ground * (1 - loss)
+  kept = (1 - ground) + loss * (1 + ground)
+  returned / (returned + kept)
 }

@@ -12,3 +12,37 @@ test "K/S gives its reflectance back, however dark" {
 }
 
 expect opaque_reflectance(1, each(0.0, -0.0, 1e-320)) == 0
+
+// Builds the layer up in thin slices, by the model's own equation: dR/dx = S - 2(K + S)R + SR^2.
+fn by_slices(absorption: F64, scattering: F64, thickness: F64, ground: F64) -> F64 {
+  var reflectance = ground
+  step = thickness / 4000
+  for _ in 0..4000 {
+    halfway = reflectance + slope(absorption, scattering, reflectance) * step / 2
+    reflectance += slope(absorption, scattering, halfway) * step
+  }
+
+  reflectance
+}
+
+fn slope(k: F64, s: F64, r: F64) -> F64 { s - 2 * (k + s) * r + s * r * r }
+
+test "a coat reflects what its thin slices add up to" {
+  (k, s) = (each(0.0, 1e-20, 0.3, 2.0), each(0.0, 0.5, 3.0))
+  (thickness, ground) = (each(0.0, 0.1, 2.0), each(0.0, 0.4, 1.0))
+  expect coat_reflectance(k, s, thickness, ground).is_near(by_slices(k, s, thickness, ground), 1e-7)
+}
+
+test "a thick coat hides its ground" {
+  expect coat_reflectance(0.3, 2, each(100.0, 1e308), each(0.0, 1.0))
+    .is_near(opaque_reflectance(0.3, 2), 1e-15)
+}
+
+fn extreme() -> F64 { each(0.0, -0.0, 5e-324, 1e-150, 1.0, 1e150) }
+
+test "a coat reflects between none and all of the light, at any scale" {
+  expect 0 <= coat_reflectance(extreme(), extreme(), extreme(), each(0.0, 0.5, 1.0)) <= 1
+}
+
+expect coat_reflectance(0, 1e308, 1, 0.5) fails :overflow
+expect coat_reflectance(0, 1e200, 1e200, 0.5) fails :overflow

@@ -68,3 +68,17 @@ pub fn Pigment.opaque(self) -> Surface fails Problem {
   if hiding.first_zero() is some(bin) { fail :transparent(bin) }
   Surface(@absorption.combine(@scattering, none, (k, s) => kubelka_munk.opaque_reflectance(k, s)))
 }
+
+// Returns a coat of the pigment over a ground, which shows through if the coat is thin. The pigment
+// has to cover the ground's range or be extended to it.
+pub fn Pigment.coat_on(
+  self,
+  ground: Surface,
+  thickness: F64,
+  extension: Extension? = none,
+) -> Surface fails Problem {
+  if not is_amount(thickness) { fail :bad_amount }
+  Surface(ground.reflectance.combine_three(@absorption, @scattering, extension, (under, k, s) => {
+    kubelka_munk.coat_reflectance(k, s, thickness, under)
+  }))
+}

@@ -80,3 +80,20 @@ test "a blend's reflectance solves the model's equation at every wavelength" (
     expect 0 < r <= 1 and ((1 - r) * (1 - r) / (2 * r)).is_near(k / s, 1e-11)
   }
 }
+
+test "a glaze that doesn't scatter filters the light on its way in and out" {
+  glaze = Pigment(thirds(0, 1, 2), Curve(Bins([400, 450, 700]), [0.0, 0.0]))
+  coated = glaze.coat_on(Surface(Curve(Bins([400, 550, 700]), [1.0, 0.5])), 0.25).reflectance
+  expect coated.bins == Bins([400, 450, 500, 550, 600, 700])
+  twice = F64(-0.5).exp()
+  for i, expected in [1.0, 1.0, twice, 0.5 * twice, 0.5 * twice * twice] {
+    expect coated.values[i].is_near(expected, 1e-15)
+  }
+}
+
+test "a coat needs a thickness, and a pigment that covers the ground" {
+  ground = Surface(Curve.flat(Range(400, 800), 0.0))
+  expect gray(0, 1).coat_on(ground, each(-1.0, F64.nan(), F64.infinity()), :zero) fails :bad_amount
+  expect gray(0, 1).coat_on(ground, 1) fails :uncovered(_, _)
+  expect gray(0, 1).coat_on(ground, 1, :zero).reflectance.values == [0.5, 0.0]
+}
