@@ -78,8 +78,20 @@ internal fn Curve.combine(
   self,
   other: Curve<N>,
   extension: Extension?,
-  operation: pure fn(N, N) -> N,
+  operation: pure fn(N, N) -> N fails Problem,
 ) -> Curve<N> fails Problem {
+  claim (fails :uncovered(_, _)) == (extension is none and not other.range().covers(@range()))
+  claim if succeeds { result.range() == @range() }
+  claim if succeeds {
+    every wavelength: F64 {
+      if @range().low <= wavelength < @range().high {
+        (own, theirs) = (@level(wavelength, none), other.level(wavelength, extension))
+        operation(own, theirs) returns _
+          and identical(result.level(wavelength, none), operation(own, theirs))
+      }
+    }
+  }
+
   if extension is none and not other.range().covers(@range()) {
     fail :uncovered(@range(), other.range())
   }
@@ -88,7 +100,22 @@ internal fn Curve.combine(
   values = alignment.pieces.map(
     piece => operation(@values[piece.own], other.extended_value(piece.other, extension))
   )
-  Curve.computed(alignment.bins, values)
+  spec pieces = alignment.pieces
+  combined = Curve.computed(alignment.bins, values)
+  prove every wavelength: F64 {
+    if @range().low <= wavelength < @range().high {
+      (own, theirs) = (@level(wavelength, none), other.level(wavelength, extension))
+      operation(own, theirs) returns _
+        and identical(combined.level(wavelength, none), operation(own, theirs))
+    }
+  } by {
+    if combined.bins.find(wavelength) is some(i) and wavelength < @range().high {
+      level_in_bin(self, pieces[i].own, wavelength, none)
+      level_in_bin(other, pieces[i].other, wavelength, extension)
+    }
+  }
+
+  combined
 }
 
 // The same as `combine`, for three curves.
@@ -166,4 +193,23 @@ pub fn Curve.to_floats(self) -> Curve<F64> fails Problem {
 // Reads each value as the decimal that it prints as, so 0.1 becomes exactly 1/10.
 pub fn Curve.from_floats(curve: Curve<F64>) -> Curve<N> {
   Curve { bins: curve.bins, values: curve.values.map(value => exactly<N>(value)) }
+}
+
+// The value just above a wavelength, once the curve has been extended.
+internal spec fn Curve.level(self, wavelength: F64, extension: Extension?) -> N {
+  if wavelength < @range().high and @at(wavelength) is some(value) { return value }
+  if extension != :nearest { return N.zero() }
+  if wavelength < @range().low { @values[0] } else { @values[@values.size - 1] }
+}
+
+proof fn level_in_bin<N: Sample>(
+  curve: Curve<N>,
+  index: Int,
+  wavelength: F64,
+  extension: Extension?,
+) {
+  require curve.bins.is_in(index, wavelength)
+  require extension is not none or 0 <= index < curve.values.size
+
+  claim identical(curve.level(wavelength, extension), curve.extended_value(index, extension))
 }

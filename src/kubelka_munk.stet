@@ -1,14 +1,12 @@
 // The Kubelka-Munk model at one wavelength, for an absorption K and a scattering S.
 
 import ./problem { Problem }
-import ./sample { finite }
+import ./sample { finite, is_amount }
 
 // Returns the reflectance of a layer that's too thick to see through. The usual form is
 // 1 + K/S - sqrt((K/S)^2 + 2 K/S), whose subtraction loses every digit for a dark paint.
 pub fn opaque_reflectance(absorption: F64, scattering: F64) -> F64 {
-  require absorption >= 0, scattering >= 0, absorption.is_finite(), scattering.is_finite()
-
-  claim 0 <= result <= 1
+  claim if is_amount(absorption) and is_amount(scattering) { 0 <= result <= 1 }
 
   if scattering == 0 { return 0 }
   ratio = absorption / scattering

@@ -4,7 +4,7 @@ import ./bins { Bins, Range }
 import ./curve { Curve, Extension }
 import ./filter { Filter }
 import ./problem { Problem }
-import ./sample { Sample, is_amount }
+import ./sample { Sample, is_amount, is_share }
 import ./surface { Surface }
 
 // The density is energy per nanometer, in any unit, so it doesn't depend on how wide the bins are.
@@ -56,12 +56,58 @@ pub fn Light.plus(self, other: Light<N>, extension: Extension? = none) -> Light<
 // it.
 pub fn Light.through(self, filter: Filter<N>, extension: Extension? = none) -> Light<N>
     fails Problem {
-  Light { density: @density.product(filter.transmittance, extension) }
+  claim if succeeds { result.is_within(self) }
+
+  @dimmed(filter.transmittance, extension)
 }
 
 // Returns what a surface gives back. The surface has to cover the light's range or be extended to
 // it.
 pub fn Light.reflected_by(self, surface: Surface<N>, extension: Extension? = none) -> Light<N>
     fails Problem {
-  Light { density: @density.product(surface.reflectance, extension) }
+  claim if succeeds { result.is_within(self) }
+
+  @dimmed(surface.reflectance, extension)
+}
+
+fn Light.dimmed(self, shares: Curve<N>, extension: Extension?) -> Light<N> fails Problem {
+  proved require shares.values.all(share => is_share(share))
+
+  claim if succeeds { result.is_within(self) }
+
+  density = @density.product(shares, extension)
+  prove every wavelength: F64 {
+    if density.at(wavelength) is some(after) {
+      @density.at(wavelength) is some(before) and after.never_exceeds(before)
+    }
+  } by {
+    if @range().has(wavelength) {
+      // At the top of the range, both curves have the values that they have just below it.
+      just_below = max(
+        density.bins.edges[density.values.size - 1],
+        @density.bins.edges[@density.values.size - 1],
+      )
+      inner = if wavelength < @range().high { wavelength } else { just_below }
+      prove @range().low <= inner < @range().high
+      prove density.bins.find(inner) == density.bins.find(wavelength)
+      prove @density.bins.find(inner) == @density.bins.find(wavelength)
+      (own, share) = (@density.level(inner, none), shares.level(inner, extension))
+      prove own.is_finite() and N.zero().never_exceeds(own)
+      prove N.zero().never_exceeds(share) and share.never_exceeds(N.one())
+      prove own.mul(share) returns _
+      prove own.mul(share).never_exceeds(own)
+      prove density.level(inner, none).never_exceeds(@density.level(inner, none))
+    }
+  }
+
+  Light { density }
+}
+
+// Whether this light has the same range as `source`, and is nowhere brighter.
+spec fn Light.is_within(self, source: Light<N>) -> Bool {
+  @range() == source.range() and every wavelength: F64 {
+    if @density.at(wavelength) is some(after) {
+      source.density.at(wavelength) is some(before) and after.never_exceeds(before)
+    }
+  }
 }

@@ -5,6 +5,8 @@ import ./problem { Problem }
 
 pub trait Sample: Owned + Copy {
   zero() -> Self uses nothing
+    claim result.is_finite() and result.never_exceeds(result) and result.never_exceeds(Self.one())
+
   one() -> Self uses nothing
 
   from_float(number: F64) -> Self? uses nothing
@@ -13,14 +15,27 @@ pub trait Sample: Owned + Copy {
   to_float(self) -> F64? uses nothing
   add(self, other: Self) -> Self uses nothing
   sub(self, other: Self) -> Self uses nothing
+
   mul(self, other: Self) -> Self uses nothing
+    // A share of an amount is never more than the amount, even after rounding.
+    claim if @is_finite()
+        and Self.zero().never_exceeds(self)
+        and Self.zero().never_exceeds(other)
+        and other.never_exceeds(Self.one()) {
+          result.never_exceeds(self)
+        }
 
   div(self, other: Self) -> Self uses nothing
     require not other.is_zero()
 
   is_zero(self) -> Bool uses nothing
   is_finite(self) -> Bool uses nothing
+
   is_at_most(self, other: Self) -> Bool uses nothing
+    claim result == @never_exceeds(other)
+
+  // What `is_at_most` means, for claims.
+  spec never_exceeds(self, other: Self) -> Bool
 }
 
 pub F64 is Sample {
@@ -42,6 +57,7 @@ pub F64 is Sample {
   fn is_zero(self) -> Bool { self == 0 }
   fn is_finite(self) -> Bool { @is_finite() }
   fn is_at_most(self, other: F64) -> Bool { self <= other }
+  spec fn never_exceeds(self, other: F64) -> Bool { self <= other }
 }
 
 pub Fraction is Sample {
@@ -56,6 +72,9 @@ pub Fraction is Sample {
   fn is_zero(self) -> Bool { @is_zero() }
   fn is_finite(self) -> Bool { true }
   fn is_at_most(self, other: Fraction) -> Bool { @is_at_most(other) }
+  spec fn never_exceeds(self, other: Fraction) -> Bool {
+    @top() * other.bottom() <= other.top() * @bottom()
+  }
 }
 
 pub fn is_amount<N: Sample>(number: N) -> Bool {

@@ -1,0 +1,17 @@
+// A generic function's claims are proved for the types that the package calls it with. These calls
+// have them proved for both floats and fractions. Users can't import this file.
+
+import ./spectra { Extension, Filter, Fraction, Light, Sample, Surface }
+
+data Scene<N: Sample> { light: Light<N>, filter: Filter<N>, surface: Surface<N> }
+
+pub fn use_both(floats: Scene<F64>, fractions: Scene<Fraction>, extension: Extension?) {
+  floats.use_all(extension)
+  fractions.use_all(extension)
+}
+
+fn Scene.use_all(self, extension: Extension?) {
+  _ = @light.plus(@light, extension)
+  _ = @light.through(@filter.stacked(@filter, extension), extension)
+  _ = @light.reflected_by(@surface, extension)
+}
