@@ -16,6 +16,10 @@ pub fn Observer.difference(
   light: Light<N>,
   extension: Extension? = none,
 ) -> N fails Problem {
+  claim if succeeds and extension is none {
+    @is_inside(first.range()) and @is_inside(second.range()) and @is_inside(light.range())
+  }
+
   density = light.density.over(@span, extension)
   gaps = first.reflectance.over(@span, extension)
     .combine(second.reflectance, extension, (a, b) => a.sub(b))
@@ -44,6 +48,14 @@ pub fn Observer.drifts(
   tolerance: N,
   extension: Extension? = none,
 ) -> List<Drift<N>> fails Problem {
+  claim if succeeds {
+    every i, light in lights {
+      if @difference(first, second, light, extension) returns difference {
+        result.any(drift => drift.light == i) == not difference.never_exceeds(tolerance)
+      }
+    }
+  }
+
   if not is_amount(tolerance) { fail :bad_amount }
   if not @difference(first, second, matched_under, extension).is_at_most(tolerance) {
     fail :no_match
@@ -51,6 +63,13 @@ pub fn Observer.drifts(
 
   var drifts = List<Drift<N>>()
   for i, light in lights {
+    invariant every drift in drifts { drift.light < i }
+    invariant every j in 0..i {
+      if @difference(first, second, lights[j], extension) returns earlier {
+        drifts.any(drift => drift.light == j) == not earlier.never_exceeds(tolerance)
+      }
+    }
+
     difference = @difference(first, second, light, extension)
     if not difference.is_at_most(tolerance) { drifts.push(Drift { light: i, difference }) }
   }

@@ -33,6 +33,19 @@ pub fn Filter.rebinned(self, bins: Bins) -> Filter<N> fails Problem {
 // other's range or be extended to it.
 pub fn Filter.stacked(self, other: Filter<N>, extension: Extension? = none) -> Filter<N>
     fails Problem {
+  claim if succeeds { result.range() == @range().spanning(other.range()) }
+  claim if succeeds {
+    every wavelength: F64 {
+      if result.range().low <= wavelength < result.range().high {
+        (own, theirs) = (
+          @transmittance.level(wavelength, extension),
+          other.transmittance.level(wavelength, extension),
+        )
+        identical(result.transmittance.level(wavelength, none), own.mul(theirs))
+      }
+    }
+  }
+
   widened = @transmittance.over(@range().spanning(other.range()), extension)
   Filter { transmittance: widened.product(other.transmittance, extension) }
 }

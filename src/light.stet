@@ -48,6 +48,17 @@ pub fn Light.scaled(self, factor: N) -> Light<N> fails Problem {
 // Returns both lights shining together. Each has to cover the other's range or be extended to it,
 // so that none of either is lost.
 pub fn Light.plus(self, other: Light<N>, extension: Extension? = none) -> Light<N> fails Problem {
+  claim if succeeds { result.range() == @range().spanning(other.range()) }
+  claim if succeeds {
+    every wavelength: F64 {
+      if result.range().low <= wavelength < result.range().high {
+        (own, theirs) =
+          (@density.level(wavelength, extension), other.density.level(wavelength, extension))
+        identical(result.density.level(wavelength, none), own.add(theirs))
+      }
+    }
+  }
+
   widened = @density.over(@range().spanning(other.range()), extension)
   Light { density: widened.combine(other.density, extension, (a, b) => a.add(b)) }
 }

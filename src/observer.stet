@@ -33,6 +33,8 @@ pub fn Observer.range(self) -> Range { @span }
 // light's density. The light has to cover the observer's range or be extended to it.
 pub fn Observer.response(self, light: Light<N>, extension: Extension? = none) -> List<N>
     fails Problem {
+  claim (fails :uncovered(_, _)) == (extension is none and not @is_inside(light.range()))
+
   seen = light.over(@span, extension)
   @channels.map(channel => channel.product(seen.density, none).area())
 }
@@ -45,5 +47,15 @@ pub fn Observer.surface_response(
   light: Light<N>,
   extension: Extension? = none,
 ) -> List<N> fails Problem {
+  claim (fails :uncovered(_, _))
+    == (extension is none and not (@is_inside(light.range()) and @is_inside(surface.range())))
+
   @response(light.over(@span, extension).reflected_by(surface, extension))
+}
+
+// Whether a range has every wavelength that any channel has a sensitivity for.
+spec fn Observer.is_inside(self, range: Range) -> Bool {
+  every channel in @channels {
+    range.low <= channel.range().low and channel.range().high <= range.high
+  }
 }
