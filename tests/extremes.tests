@@ -1,0 +1,76 @@
+// Curves of any floats at all, and of many bins, as a caller could pass them.
+
+import spectra { Bins, Curve, Filter, Fraction, Light, Observer, Pigment, Range, Surface }
+
+// Returns none if the floats don't have two wavelengths among them.
+fn bins_from(floats: [F64]) -> Bins? {
+  var edges = floats.filter(number => number.is_finite()).map(number => number.abs())
+  edges.sort_by(edge => edge)
+  edges.dedup()
+  if edges.size < 2 { none } else { Bins(edges) }
+}
+
+data Wild { edges: List<F64>, values: List<F64> }
+
+fn Wild.amounts(self) -> Curve {
+  bins = bins_from(@edges) else Bins([0, F64.max_value()])
+  values = @values.filter(value => value.is_finite()) + [1.0]
+  Curve(bins, List.filled_by(bins.count(), i => values[i % values.size].abs()))
+}
+
+fn Wild.shares(self) -> Curve {
+  amounts = @amounts()
+  Curve(amounts.bins, amounts.values.map(value => if value > 1 { 1 / value } else { value }))
+}
+
+fn recut(range: Range, cuts: [F64]) -> Bins {
+  bins_from([range.low, range.high] + cuts.filter(cut => range.has(cut)))
+    else panic("it has two ends")
+}
+
+test "fractions keep their energy on any bins at all" (wild: Wild, cuts: List<F64>) {
+  light = Light(Curve<Fraction>.from_floats(wild.amounts()))
+  expect light.rebinned(recut(light.range(), cuts)).energy() == light.energy()
+}
+
+test "floats keep their energy, or say that they overflowed" (wild: Wild, cuts: List<F64>) {
+  light = Light(wild.amounts())
+  exact = Curve<Fraction>.from_floats(light.density).area().to_float() else F64.infinity()
+  (before, after) = (
+    light.energy(),
+    light.rebinned(recut(light.range(), cuts)).energy(),
+  ) catch :overflow {
+    expect exact > 1e308
+      or light.range().high > 1e308
+      or light.density.values.any(value => value > 1e308)
+    return
+  }
+
+  // Near zero, floats are 5e-324 apart, and a density's rounding is multiplied by its width.
+  expect after.is_near(before, 1e-13 * before + 1e-320 * (1 + light.range().high))
+}
+
+test "no curve makes a call panic, or fail for another reason than overflow" (
+  a: Wild,
+  b: Wild,
+  cuts: List<F64>,
+) {
+  (light, filter, surface) = (Light(a.amounts()), Filter(b.shares()), Surface(a.shares()))
+  pigment = Pigment(a.amounts(), b.amounts().over(light.range(), :nearest))
+  _ = light.through(filter.stacked(filter.at_thickness(0.3)), :nearest).reflected_by(surface)
+  _ = filter.rebinned(recut(filter.range(), cuts)) catch :overflow {}
+  _ = Light.from_energies(light.density.bins, light.density.values) catch :overflow {}
+  _ = (Pigment.blend([(pigment, 1), (pigment, 2)]).coat_on(surface, 0.7)) catch :overflow {}
+
+  eye = Observer([b.amounts()])
+  difference = eye.difference(surface, Surface(b.shares()), light, :zero) catch :overflow { return }
+  expect 0 <= difference <= 1
+}
+
+test "curves of a hundred thousand bins line up" {
+  light = Light(Curve(Bins.even(380, 780, 100_000), List.filled_by(100_000, i => F64(i % 2))))
+  rebinned = light.rebinned(Bins.even(380, 780, 77_777))
+  eye = Observer([Curve(Bins.even(380, 780, 99_999), List.filled(99_999, 0.5))])
+  expect rebinned.energy().is_near(200, 1e-7)
+  expect eye.response(rebinned)[0].is_near(100, 1e-7)
+}
