@@ -27,7 +27,9 @@ pub fn Observer.difference(
   var worst = N.zero()
   for channel in @channels {
     weights = channel.product(density, none)
-    widest = weights.map(weight => magnitude(weight)).area()
+
+    // Both areas are taken on the same bins, so that rounding can't push their ratio above 1.
+    widest = weights.combine(gaps, none, (weight, _) => magnitude(weight)).area()
     if widest.is_zero() { continue }
 
     share = magnitude(weights.product(gaps, none).area()).div(widest)

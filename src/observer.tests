@@ -106,3 +106,10 @@ test "a difference is the gap in responses over white's, however bright the ligh
   expect Fraction(0).is_at_most(difference) and difference.is_at_most(Fraction(1))
   expect eye.difference(second, first, light.scaled(Fraction(1000)), :nearest) == difference
 }
+
+test "black and white differ by exactly 1, whatever their bins" {
+  count = each(1..40)
+  eye = Observer([Curve.flat(Range(400, 700), 0.7)])
+  chalk = Surface(Curve(Bins.even(400, 700, count), List.filled(count, 1.0)))
+  expect eye.difference(chalk, Surface(Curve.flat(eye.range(), 0.0)), white(400, 700)) == 1
+}
