@@ -51,6 +51,10 @@ pub fn Observer.drifts(
   extension: Extension? = none,
 ) -> List<Drift<N>> fails Problem {
   claim if succeeds {
+    every drift in result { 0 <= drift.light < lights.size }
+  }
+
+  claim if succeeds {
     every i, light in lights {
       if @difference(first, second, light, extension) returns difference {
         result.any(drift => drift.light == i) == not difference.never_exceeds(tolerance)
@@ -65,7 +69,7 @@ pub fn Observer.drifts(
 
   var drifts = List<Drift<N>>()
   for i, light in lights {
-    invariant every drift in drifts { drift.light < i }
+    invariant every drift in drifts { 0 <= drift.light < i }
     invariant every j in 0..i {
       if @difference(first, second, lights[j], extension) returns earlier {
         drifts.any(drift => drift.light == j) == not earlier.never_exceeds(tolerance)
