@@ -12,3 +12,16 @@
 4. Aligning bins never moves or smears a curve: a sum or a product is right at every wavelength.
 5. A blend of pigments reflects what the Kubelka-Munk model says, which is never less than none of the light or more than all of it.
 6. I'm told of every light that parts a matching pair, and of no other.
+
+## Other rules
+- Wavelengths are finite, rising and not negative. With fractions, an edge means the decimal that it prints as, so 400.1 is 4001/10.
+- An edge belongs to the bin above it, apart from a curve's last edge.
+- A sample in a table stands for the wavelengths up to halfway to its neighbors, and the curve ends at the first and last samples.
+- New bins have to span exactly the curve's range, or rebinning is refused. So do a pigment's two curves.
+- A sum, a stack or a blend spans all of its parts' ranges. Filtered or reflected light keeps the light's range, and a coat keeps its ground's.
+- An observer's range spans all of its channels. A channel is blind outside its own curve, and its sensitivity may be negative.
+- A filter of no thickness is clear, even where it was opaque.
+- Nothing fluoresces, and no light is reflected between filters or off the face of a coat.
+- `drifts` is refused if the pair doesn't match under the first light. A difference of exactly the tolerance is a match, and so is any pair in the dark.
+- A pigment can't be made from a surface that reflects nothing in some bin, and has no opaque coat if it neither absorbs nor scatters in one.
+- A float that overflows is a failure, and never an infinite result.
