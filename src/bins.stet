@@ -23,6 +23,8 @@ pub fn Range.covers(self, other: Range) -> Bool { @low <= other.low and other.hi
 
 // Returns the smallest range that covers both.
 pub fn Range.spanning(self, other: Range) -> Range {
+  claim every range in [self, other] { result.low <= range.low and range.high <= result.high }
+
   Range { low: min(@low, other.low), high: max(@high, other.high) }
 }
 
