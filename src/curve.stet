@@ -1,7 +1,7 @@
 // A quantity that varies with wavelength. Lights, filters, surfaces, pigments and observers are all
 // made of these.
 
-import ./bins { Bins, Range }
+import ./bins { Alignment, Bins, Range }
 import ./problem { Problem }
 import ./sample { Sample, finite, is_amount, is_share }
 
@@ -61,6 +61,16 @@ pub fn Curve.at(self, wavelength: F64) -> N? { @values[try @bins.find(wavelength
 
 // Crops or extends the curve to a range.
 pub fn Curve.over(self, range: Range, extension: Extension? = none) -> Curve<N> fails Problem {
+  claim (fails :uncovered(_, _)) == (extension is none and not @range().covers(range))
+  claim if succeeds { result.range() == range }
+  claim if succeeds {
+    every wavelength: F64 {
+      if range.low <= wavelength < range.high {
+        identical(result.level(wavelength, none), @level(wavelength, extension))
+      }
+    }
+  }
+
   Curve.flat(range, N.zero()).combine(self, extension, (_, value) => value)
 }
 
@@ -70,24 +80,43 @@ internal fn Curve.map(self, operation: pure fn(N) -> N) -> Curve<N> fails Proble
 
 // Multiplies the two curves, over this one's range.
 internal fn Curve.product(self, other: Curve<N>, extension: Extension?) -> Curve<N> fails Problem {
+  claim (fails :uncovered(_, _)) == (extension is none and not other.range().covers(@range()))
+
   @combine(other, extension, (a, b) => a.mul(b))
 }
 
 // Applies `operation` to the two curves' values at every wavelength in this curve's range.
-internal fn Curve.combine(
+// It's inline so that a caller's proof sees the calls of its own operation.
+internal inline fn Curve.combine(
   self,
   other: Curve<N>,
   extension: Extension?,
-  operation: pure fn(N, N) -> N fails Problem,
+  operation: pure fn(N, N) -> N,
 ) -> Curve<N> fails Problem {
-  claim (fails :uncovered(_, _)) == (extension is none and not other.range().covers(@range()))
-  claim if succeeds { result.range() == @range() }
+  alignment = @align(other, extension)
+  values = alignment.pieces.map(
+    piece => operation(@values[piece.own], other.extended_value(piece.other, extension))
+  )
+  Curve.computed(alignment.bins, values)
+}
+
+// Lines another curve up with this one, or refuses if that would take a guess about it.
+fn Curve.align(self, other: Curve<N>, extension: Extension?) -> Alignment fails Problem {
+  claim if extension is none and not other.range().covers(@range()) {
+    fails :uncovered(_, _)
+  } else {
+    succeeds
+  }
+
+  claim if succeeds {
+    result.bins.range() == @range() and result.pieces.size == result.bins.count()
+  }
+
   claim if succeeds {
     every wavelength: F64 {
-      if @range().low <= wavelength < @range().high {
-        (own, theirs) = (@level(wavelength, none), other.level(wavelength, extension))
-        operation(own, theirs) returns _
-          and identical(result.level(wavelength, none), operation(own, theirs))
+      if result.bins.find(wavelength) is some(i) {
+        @bins.find(wavelength) == result.pieces[i].own
+          and (wavelength == @range().high or other.bins.is_in(result.pieces[i].other, wavelength))
       }
     }
   }
@@ -96,26 +125,7 @@ internal fn Curve.combine(
     fail :uncovered(@range(), other.range())
   }
 
-  alignment = @bins.align(other.bins)
-  values = alignment.pieces.map(
-    piece => operation(@values[piece.own], other.extended_value(piece.other, extension))
-  )
-  spec pieces = alignment.pieces
-  combined = Curve.computed(alignment.bins, values)
-  prove every wavelength: F64 {
-    if @range().low <= wavelength < @range().high {
-      (own, theirs) = (@level(wavelength, none), other.level(wavelength, extension))
-      operation(own, theirs) returns _
-        and identical(combined.level(wavelength, none), operation(own, theirs))
-    }
-  } by {
-    if combined.bins.find(wavelength) is some(i) and wavelength < @range().high {
-      level_in_bin(self, pieces[i].own, wavelength, none)
-      level_in_bin(other, pieces[i].other, wavelength, extension)
-    }
-  }
-
-  combined
+  @bins.align(other.bins)
 }
 
 // The same as `combine`, for three curves.
@@ -139,6 +149,10 @@ internal fn Curve.combine_three(
 
 // Returns a bin's value, or the extension's if the index is past either end.
 fn Curve.extended_value(self, index: Int, extension: Extension?) -> N {
+  claim every wavelength: F64 {
+    if @bins.is_in(index, wavelength) { identical(result, @level(wavelength, extension)) }
+  }
+
   if 0 <= index < @values.size { return @values[index] }
   match extension else panic("a curve with no extension was checked to cover the range") {
     :zero => N.zero()
@@ -148,6 +162,8 @@ fn Curve.extended_value(self, index: Int, extension: Extension?) -> N {
 
 // Returns the sum of each bin's value times its width.
 pub fn Curve.area(self) -> N fails Problem {
+  claim succeeds or fails :overflow
+
   var total = N.zero()
   for i, value in @values { total = total.add(value.mul(width<N>(@bins.bin(i)))) }
   finite(total)
@@ -200,16 +216,4 @@ internal spec fn Curve.level(self, wavelength: F64, extension: Extension?) -> N 
   if wavelength < @range().high and @at(wavelength) is some(value) { return value }
   if extension != :nearest { return N.zero() }
   if wavelength < @range().low { @values[0] } else { @values[@values.size - 1] }
-}
-
-proof fn level_in_bin<N: Sample>(
-  curve: Curve<N>,
-  index: Int,
-  wavelength: F64,
-  extension: Extension?,
-) {
-  require curve.bins.is_in(index, wavelength)
-  require extension is not none or 0 <= index < curve.values.size
-
-  claim identical(curve.level(wavelength, extension), curve.extended_value(index, extension))
 }

@@ -86,32 +86,7 @@ fn Light.dimmed(self, shares: Curve<N>, extension: Extension?) -> Light<N> fails
 
   claim if succeeds { result.is_within(self) }
 
-  density = @density.product(shares, extension)
-  prove every wavelength: F64 {
-    if density.at(wavelength) is some(after) {
-      @density.at(wavelength) is some(before) and after.never_exceeds(before)
-    }
-  } by {
-    if @range().has(wavelength) {
-      // At the top of the range, both curves have the values that they have just below it.
-      just_below = max(
-        density.bins.edges[density.values.size - 1],
-        @density.bins.edges[@density.values.size - 1],
-      )
-      inner = if wavelength < @range().high { wavelength } else { just_below }
-      prove @range().low <= inner < @range().high
-      prove density.bins.find(inner) == density.bins.find(wavelength)
-      prove @density.bins.find(inner) == @density.bins.find(wavelength)
-      (own, share) = (@density.level(inner, none), shares.level(inner, extension))
-      prove own.is_finite() and N.zero().never_exceeds(own)
-      prove N.zero().never_exceeds(share) and share.never_exceeds(N.one())
-      prove own.mul(share) returns _
-      prove own.mul(share).never_exceeds(own)
-      prove density.level(inner, none).never_exceeds(@density.level(inner, none))
-    }
-  }
-
-  Light { density }
+  Light { density: @density.product(shares, extension) }
 }
 
 // Whether this light has the same range as `source`, and is nowhere brighter.

@@ -36,7 +36,9 @@ pub fn Observer.response(self, light: Light<N>, extension: Extension? = none) ->
   claim (fails :uncovered(_, _)) == (extension is none and not @is_inside(light.range()))
 
   seen = light.over(@span, extension)
-  @channels.map(channel => channel.product(seen.density, none).area())
+  var responses = List<N>()
+  for channel in @channels { responses.push(channel.product(seen.density, none).area()) }
+  responses
 }
 
 // Returns each channel's response to a surface under a light. Both have to cover the observer's
