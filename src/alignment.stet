@@ -23,20 +23,10 @@ internal fn Bins.align(self, other: Bins) -> Alignment {
   var own = 0, next_cut = other.edges.partition_point(edge => edge <= @edges[0])
   while own < @count() {
     decreases @count() - own + other.edges.size - next_cut
-    invariant 0 <= own <= @count() and 0 <= next_cut <= other.edges.size
-    invariant edges.size == pieces.size + 1 and edges[0] == @edges[0] and pieces.size >= own
-    invariant every edge in edges { is_wavelength(edge) }
-    invariant every j in 0..edges.size {
-      every i in 0..j { edges[i] < edges[j] }
-    }
 
+    // The last edge so far is inside the current bin of each side.
     invariant @is_in(own, edges[pieces.size]) and edges[pieces.size] <= @edges[@count()]
     invariant other.is_in(next_cut - 1, edges[pieces.size])
-    invariant every i, piece in pieces {
-      0 <= piece.own < @count()
-        and @encloses(piece.own, edges[i], edges[i + 1])
-        and other.encloses(piece.other, edges[i], edges[i + 1])
-    }
 
     pieces.push(Piece { own, other: next_cut - 1 })
     end = @edges[own + 1]

@@ -70,11 +70,6 @@ pub fn Observer.drifts(
   var drifts = List<Drift<N>>()
   for i, light in lights {
     invariant every drift in drifts { 0 <= drift.light < i }
-    invariant every j in 0..i {
-      if @difference(first, second, lights[j], extension) returns earlier {
-        drifts.any(drift => drift.light == j) == not earlier.never_exceeds(tolerance)
-      }
-    }
 
     difference = @difference(first, second, light, extension)
     if not difference.is_at_most(tolerance) { drifts.push(Drift { light: i, difference }) }

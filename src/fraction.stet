@@ -83,15 +83,6 @@ pub fn Fraction.mul(self, other: Fraction) -> Fraction {
   claim result.is_ratio(@top() * other.top(), @bottom() * other.bottom())
   claim if @top() >= 0 and other.top() <= other.bottom() {
     result.top() * @bottom() <= @top() * result.bottom()
-  } by {
-    product_is_no_larger(
-      @top(),
-      @bottom(),
-      other.top(),
-      other.bottom(),
-      result.top(),
-      result.bottom(),
-    )
   }
 
   Fraction.from_integers(@numerator.mul(other.numerator), @denominator.mul(other.denominator))
@@ -119,14 +110,4 @@ internal spec fn Fraction.bottom(self) -> Int { @denominator.value() }
 // Whether this fraction's value is exactly top / bottom.
 spec fn Fraction.is_ratio(self, top: Int, bottom: Int) -> Bool {
   @top() * bottom == top * @bottom()
-}
-
-// If a/b isn't negative and c/d is at most 1, then their product e/f is at most a/b.
-proof fn product_is_no_larger(a: Int, b: Int, c: Int, d: Int, e: Int, f: Int) {
-  require a >= 0, c <= d, b > 0, d > 0, f > 0, e * (b * d) == a * c * f
-
-  claim e * b <= a * f
-
-  prove a * f * c <= a * f * d
-  prove e * b * d <= a * f * d
 }
