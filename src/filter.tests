@@ -47,6 +47,12 @@ test "thickness scales absorbance" {
   expect amber().at_thickness(each(-1.0, F64.nan(), F64.infinity())) fails :bad_amount
 }
 
+test "a rebinned filter has its mean transmittance in each new bin" {
+  bins = Bins([400, 450, 650, 700])
+  expect amber().rebinned(bins) == Filter(Curve(bins, [0.0, 0.375, 1.0]))
+  expect amber().rebinned(Bins([400, each(699.0, 701.0)])) fails :different_range(_, _)
+}
+
 test "a clear filter stays exactly clear on other bins" (sketch: Sketch, cuts: List<Cut>) {
   clear = Filter(Curve(sketch.bins(), List.filled(sketch.steps.size, 1.0)))
   expect clear.rebinned(sketch.recut(cuts)).transmittance.values.all(share => share == 1)

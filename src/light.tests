@@ -43,8 +43,16 @@ test "energy survives any series of rebinnings" (sketch: Sketch, series: List<Li
   energy = light.energy()
   for cuts in series {
     light = light.rebinned(sketch.recut(cuts))
+    expect light.density.bins == sketch.recut(cuts)
     expect light.energy() == energy
   }
+}
+
+test "a rebinned light has the energy that was in each new bin" {
+  light = Light.from_energies(Bins([400, 500, 700]), [Fraction(10), Fraction(40)])
+  bins = Bins([400, 450, 600, 700])
+  expect light.rebinned(bins) == Light.from_energies(bins, [5, 25, 20].map(n => Fraction(n)))
+  expect light.rebinned(Bins([400, each(699.0, 701.0)])) fails :different_range(_, _)
 }
 
 test "a laser line isn't lost between coarse bins" {

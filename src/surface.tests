@@ -21,4 +21,5 @@ test "a surface has to cover the light that falls on it" {
 
 test "a rebinned surface has the same mean reflectance" {
   expect brick().rebinned(Bins([400, 700])).reflectance.values == [0.25]
+  expect brick().rebinned(Bins([400, each(699.0, 701.0)])) fails :different_range(_, _)
 }
