@@ -11,6 +11,9 @@ pub fn use_both(floats: Scene<F64>, fractions: Scene<Fraction>, extension: Exten
 }
 
 fn Scene.use_all(self, extension: Extension?) {
+  _ = @light.over(@eye.range(), extension)
+  _ = @filter.over(@eye.range(), extension)
+  _ = @surface.over(@eye.range(), extension)
   _ = @light.plus(@light, extension)
   _ = @light.through(@filter.stacked(@filter, extension), extension)
   _ = @light.reflected_by(@surface, extension)

@@ -19,11 +19,17 @@ pub fn Range.new(low: F64, high: F64) -> Range fails Problem { Bins([low, high])
 
 pub fn Range.has(self, wavelength: F64) -> Bool { @low <= wavelength <= @high }
 
-pub fn Range.covers(self, other: Range) -> Bool { @low <= other.low and other.high <= @high }
+pub fn Range.covers(self, other: Range) -> Bool {
+  claim result == (@has(other.low) and @has(other.high))
+
+  @low <= other.low and other.high <= @high
+}
 
 // Returns the smallest range that covers both.
 pub fn Range.spanning(self, other: Range) -> Range {
   claim every range in [self, other] { result.low <= range.low and range.high <= result.high }
+  claim any range in [self, other] { result.low == range.low }
+  claim any range in [self, other] { result.high == range.high }
 
   Range { low: min(@low, other.low), high: max(@high, other.high) }
 }

@@ -61,15 +61,8 @@ pub fn Curve.at(self, wavelength: F64) -> N? { @values[try @bins.find(wavelength
 
 // Crops or extends the curve to a range.
 pub fn Curve.over(self, range: Range, extension: Extension? = none) -> Curve<N> fails Problem {
-  claim (fails :uncovered(_, _)) == (extension is none and not @range().covers(range))
-  claim if succeeds { result.range() == range }
-  claim if succeeds {
-    every wavelength: F64 {
-      if range.low <= wavelength < range.high {
-        identical(result.level(wavelength, none), @level(wavelength, extension))
-      }
-    }
-  }
+  claim if @reaches(range, extension) { succeeds } else { fails :uncovered(_, _) }
+  claim if succeeds { result.is_fitted(self, range, extension) }
 
   Curve.flat(range, N.zero()).combine(self, extension, (_, value) => value)
 }
@@ -216,4 +209,23 @@ internal spec fn Curve.level(self, wavelength: F64, extension: Extension?) -> N 
   if wavelength < @range().high and @at(wavelength) is some(value) { return value }
   if extension != :nearest { return N.zero() }
   if wavelength < @range().low { @values[0] } else { @values[@values.size - 1] }
+}
+
+// Whether the curve is known all across a range, or the caller has said how to extend it.
+internal spec fn Curve.reaches(self, range: Range, extension: Extension?) -> Bool {
+  extension is not none or (@range().low <= range.low and range.high <= @range().high)
+}
+
+// Whether this curve is `source`, cropped or extended to a range.
+internal spec fn Curve.is_fitted(
+  self,
+  source: Curve<N>,
+  range: Range,
+  extension: Extension?,
+) -> Bool {
+  @range() == range and every wavelength: F64 {
+    if range.low <= wavelength < range.high {
+      identical(@level(wavelength, none), source.level(wavelength, extension))
+    }
+  }
 }

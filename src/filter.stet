@@ -20,6 +20,11 @@ pub fn Filter.range(self) -> Range { @transmittance.range() }
 
 // Crops or extends the filter to a range.
 pub fn Filter.over(self, range: Range, extension: Extension? = none) -> Filter<N> fails Problem {
+  claim if @transmittance.reaches(range, extension) { succeeds } else { fails :uncovered(_, _) }
+  claim if succeeds {
+    result.transmittance.is_fitted(@transmittance, range, extension)
+  }
+
   Filter { transmittance: @transmittance.over(range, extension) }
 }
 

@@ -31,6 +31,9 @@ pub fn Light.energy(self) -> N fails Problem { @density.area() }
 
 // Crops or extends the light to a range.
 pub fn Light.over(self, range: Range, extension: Extension? = none) -> Light<N> fails Problem {
+  claim if @density.reaches(range, extension) { succeeds } else { fails :uncovered(_, _) }
+  claim if succeeds { result.density.is_fitted(@density, range, extension) }
+
   Light { density: @density.over(range, extension) }
 }
 

@@ -20,6 +20,9 @@ pub fn Surface.range(self) -> Range { @reflectance.range() }
 
 // Crops or extends the surface to a range.
 pub fn Surface.over(self, range: Range, extension: Extension? = none) -> Surface<N> fails Problem {
+  claim if @reflectance.reaches(range, extension) { succeeds } else { fails :uncovered(_, _) }
+  claim if succeeds { result.reflectance.is_fitted(@reflectance, range, extension) }
+
   Surface { reflectance: @reflectance.over(range, extension) }
 }
 
