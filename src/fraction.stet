@@ -1,6 +1,7 @@
 // Exact fractions of any size, for curves that mustn't be rounded.
 
 import big { Integer }
+import ./ratio { Ratio, arithmetic, decimal, ratio, same_ratio }
 
 // Always in lowest terms, so `==` compares values.
 pub type Fraction { pub readonly numerator: Integer, pub readonly denominator: Integer }
@@ -30,6 +31,11 @@ pub fn Fraction.from_integers(numerator: Integer, denominator: Integer) -> Fract
   require not denominator.is_zero()
 
   claim result.is_ratio(numerator.value(), denominator.value())
+  claim if denominator.value() > 0 {
+    result.exact() == ratio(numerator.value(), denominator.value())
+  } by {
+    same_ratio(result.top(), result.bottom(), numerator.value(), denominator.value())
+  }
 
   // Giving the common factor the denominator's sign leaves the denominator positive.
   common = numerator.magnitude.gcd(denominator.magnitude)
@@ -47,9 +53,15 @@ fn without(number: Integer, factor: Integer) -> Integer {
 
 // Returns the decimal that `number` prints as, so 0.1 gives 1/10. It's none for NaN or an infinity.
 pub fn Fraction.from_float(number: F64) -> Fraction? {
+  claim if result is some(fraction) { fraction.exact() == decimal(number) } by {
+    unfold decimal(number)
+  }
+
   (digits, exponent) = try number.decimal_digits()
+  prove if number == 0 { digits == 0 and exponent == 0 }
   power = Integer.from_int(10).pow(exponent.abs())
   if exponent < 0 {
+    prove decimal(number) == ratio(digits, power.value()) by { unfold decimal(number) }
     Fraction.from_integers(Integer.from_int(digits), power)
   } else {
     Fraction { numerator: power.mul_int(digits), denominator: Integer.from_int(1) }
@@ -64,6 +76,9 @@ pub fn Fraction.add(self, other: Fraction) -> Fraction {
     @top() * other.bottom() + other.top() * @bottom(),
     @bottom() * other.bottom(),
   )
+  claim result.exact() == @exact().plus(other.exact()) by {
+    arithmetic(@top(), @bottom(), other.top(), other.bottom())
+  }
 
   numerator = @numerator.mul(other.denominator).add(other.numerator.mul(@denominator))
   Fraction.from_integers(numerator, @denominator.mul(other.denominator))
@@ -74,6 +89,9 @@ pub fn Fraction.sub(self, other: Fraction) -> Fraction {
     @top() * other.bottom() - other.top() * @bottom(),
     @bottom() * other.bottom(),
   )
+  claim result.exact() == @exact().minus(other.exact()) by {
+    arithmetic(@top(), @bottom(), other.top(), other.bottom())
+  }
 
   numerator = @numerator.mul(other.denominator).sub(other.numerator.mul(@denominator))
   Fraction.from_integers(numerator, @denominator.mul(other.denominator))
@@ -81,6 +99,10 @@ pub fn Fraction.sub(self, other: Fraction) -> Fraction {
 
 pub fn Fraction.mul(self, other: Fraction) -> Fraction {
   claim result.is_ratio(@top() * other.top(), @bottom() * other.bottom())
+  claim result.exact() == @exact().times(other.exact()) by {
+    arithmetic(@top(), @bottom(), other.top(), other.bottom())
+  }
+
   claim if @top() >= 0 and other.top() <= other.bottom() {
     result.top() * @bottom() <= @top() * result.bottom()
   }
@@ -92,6 +114,10 @@ pub fn Fraction.div(self, other: Fraction) -> Fraction {
   require not other.is_zero()
 
   claim result.is_ratio(@top() * other.bottom(), @bottom() * other.top())
+  claim result.exact().times(other.exact()) == @exact() by {
+    arithmetic(result.top(), result.bottom(), other.top(), other.bottom())
+    same_ratio(result.top() * other.top(), result.bottom() * other.bottom(), @top(), @bottom())
+  }
 
   Fraction.from_integers(@numerator.mul(other.denominator), @denominator.mul(other.numerator))
 }
@@ -104,6 +130,7 @@ pub fn Fraction.is_at_most(self, other: Fraction) -> Bool {
   @numerator.mul(other.denominator).compare(other.numerator.mul(@denominator)) <= 0
 }
 
+internal spec fn Fraction.exact(self) -> Ratio { ratio(@top(), @bottom()) }
 internal spec fn Fraction.top(self) -> Int { @numerator.value() }
 internal spec fn Fraction.bottom(self) -> Int { @denominator.value() }
 

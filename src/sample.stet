@@ -2,21 +2,29 @@
 
 import ./fraction { Fraction }
 import ./problem { Problem }
+import ./ratio { Ratio, decimal, ratio }
 
 pub trait Sample: Owned + Copy {
   zero() -> Self uses nothing
     claim result.is_finite() and result.never_exceeds(result) and result.never_exceeds(Self.one())
+    claim if Self.is_exact() { result.exact() == ratio(0, 1) }
 
   one() -> Self uses nothing
 
   from_float(number: F64) -> Self? uses nothing
     claim if result is some(sample) { sample.is_finite() }
+    claim if Self.is_exact() and result is some(sample) { sample.exact() == decimal(number) }
 
   to_float(self) -> F64? uses nothing
+
   add(self, other: Self) -> Self uses nothing
+    claim if Self.is_exact() { result.exact() == @exact().plus(other.exact()) }
+
   sub(self, other: Self) -> Self uses nothing
+    claim if Self.is_exact() { result.exact() == @exact().minus(other.exact()) }
 
   mul(self, other: Self) -> Self uses nothing
+    claim if Self.is_exact() { result.exact() == @exact().times(other.exact()) }
     // A share of an amount is never more than the amount, even after rounding.
     claim if @is_finite()
         and Self.zero().never_exceeds(self)
@@ -27,15 +35,22 @@ pub trait Sample: Owned + Copy {
 
   div(self, other: Self) -> Self uses nothing
     require not other.is_zero()
+    claim if Self.is_exact() { result.exact().times(other.exact()) == @exact() }
 
   is_zero(self) -> Bool uses nothing
+
   is_finite(self) -> Bool uses nothing
+    claim if Self.is_exact() { result }
 
   is_at_most(self, other: Self) -> Bool uses nothing
     claim result == @never_exceeds(other)
 
   // What `is_at_most` means, for claims.
   spec never_exceeds(self, other: Self) -> Bool
+
+  // Whether this type never rounds or overflows. If so, `exact` is the number that a sample is.
+  spec is_exact() -> Bool { false }
+  spec exact(self) -> Ratio { ratio(0, 1) }
 }
 
 pub F64 is Sample {
@@ -72,9 +87,13 @@ pub Fraction is Sample {
   fn is_zero(self) -> Bool { @is_zero() }
   fn is_finite(self) -> Bool { true }
   fn is_at_most(self, other: Fraction) -> Bool { @is_at_most(other) }
+
   spec fn never_exceeds(self, other: Fraction) -> Bool {
     @top() * other.bottom() <= other.top() * @bottom()
   }
+
+  spec fn is_exact() -> Bool { true }
+  spec fn exact(self) -> Ratio { @exact() }
 }
 
 pub fn is_amount<N: Sample>(number: N) -> Bool {
