@@ -11,6 +11,7 @@ pub fn use_both(floats: Scene<F64>, fractions: Scene<Fraction>, extension: Exten
 }
 
 fn Scene.use_all(self, extension: Extension?) {
+  _ = @light.energy()
   _ = @light.over(@eye.range(), extension)
   _ = @filter.over(@eye.range(), extension)
   _ = @surface.over(@eye.range(), extension)

@@ -1,8 +1,11 @@
 // A quantity that varies with wavelength. Lights, filters, surfaces, pigments and observers are all
 // made of these.
 
+part area
+
 import ./bins { Alignment, Bins, Range }
 import ./problem { Problem }
+import ./ratio { Ratio, decimal, ratio }
 import ./sample { Sample, finite, is_amount, is_share }
 
 // The curve is level across each bin, and unknown outside its range.
@@ -152,43 +155,6 @@ fn Curve.extended_value(self, index: Int, extension: Extension?) -> N {
     :nearest => @values[if index < 0 { 0 } else { @values.size - 1 }]
   }
 }
-
-// Returns the sum of each bin's value times its width.
-pub fn Curve.area(self) -> N fails Problem {
-  claim succeeds or fails :overflow
-
-  var total = N.zero()
-  for i, value in @values { total = total.add(value.mul(width<N>(@bins.bin(i)))) }
-  finite(total)
-}
-
-// Moves the curve to other bins, and keeps its area. Each new bin gets the curve's mean over it.
-// The bins have to span the same range, since fewer wavelengths would lose some of the area, and
-// more would be a guess.
-pub fn Curve.rebinned(self, bins: Bins) -> Curve<N> fails Problem {
-  if bins.range() != @range() { fail :different_range(bins.range(), @range()) }
-
-  // Widths are added up alongside the areas, so that both round alike, and a mean of floats that
-  // are at most 1 can't come out above 1.
-  var areas = List.filled(bins.count(), N.zero()), widths = List.filled(bins.count(), N.zero())
-  alignment = bins.align(@bins)
-  for i, piece in alignment.pieces {
-    piece_width = width<N>(alignment.bins.bin(i))
-    areas[piece.own] = areas[piece.own].add(@values[piece.other].mul(piece_width))
-    widths[piece.own] = finite(widths[piece.own].add(piece_width))
-  }
-
-  Curve.computed(bins, List.filled_by(bins.count(), i => areas[i].div(widths[i])))
-}
-
-// Divides each value by the width of its bin.
-internal fn Curve.per_nanometer(self) -> Curve<N> fails Problem {
-  Curve.computed(@bins, List.filled_by(@values.size, i => @values[i].div(width<N>(@bins.bin(i)))))
-}
-
-// The ends are converted before they're subtracted, so that for fractions the widths of a range's
-// pieces add up to exactly its own.
-fn width<N: Sample>(range: Range) -> N { exactly<N>(range.high).sub(exactly<N>(range.low)) }
 
 fn exactly<N: Sample>(number: F64) -> N {
   N.from_float(number) else panic("edges and values are finite")

@@ -27,7 +27,11 @@ pub fn Light.from_energies(take bins: Bins, take energies: List<N>) -> Light<N> 
 
 pub fn Light.range(self) -> Range { @density.range() }
 
-pub fn Light.energy(self) -> N fails Problem { @density.area() }
+pub fn Light.energy(self) -> N fails Problem {
+  claim if N.is_exact() { succeeds and result.exact() == @density.exact_area() }
+
+  @density.area()
+}
 
 // Crops or extends the light to a range.
 pub fn Light.over(self, range: Range, extension: Extension? = none) -> Light<N> fails Problem {

@@ -1,0 +1,64 @@
+// The area under a curve, which for a light is its energy, and rebinning, which keeps it.
+
+part of curve
+
+// Returns the sum of each bin's value times its width.
+pub fn Curve.area(self) -> N fails Problem {
+  claim succeeds or fails :overflow
+  claim if N.is_exact() { succeeds and result.exact() == @exact_area() }
+
+  var total = N.zero()
+  for i, value in @values {
+    invariant if N.is_exact() { total.exact() == @area_of_first(i) }
+
+    total = total.add(value.mul(width<N>(@bins.bin(i))))
+  }
+
+  finite(total)
+}
+
+// Moves the curve to other bins, and keeps its area. Each new bin gets the curve's mean over it.
+// The bins have to span the same range, since fewer wavelengths would lose some of the area, and
+// more would be a guess.
+pub fn Curve.rebinned(self, bins: Bins) -> Curve<N> fails Problem {
+  if bins.range() != @range() { fail :different_range(bins.range(), @range()) }
+
+  // Widths are added up alongside the areas, so that both round alike, and a mean of floats that
+  // are at most 1 can't come out above 1.
+  var areas = List.filled(bins.count(), N.zero()), widths = List.filled(bins.count(), N.zero())
+  alignment = bins.align(@bins)
+  for i, piece in alignment.pieces {
+    piece_width = width<N>(alignment.bins.bin(i))
+    areas[piece.own] = areas[piece.own].add(@values[piece.other].mul(piece_width))
+    widths[piece.own] = finite(widths[piece.own].add(piece_width))
+  }
+
+  Curve.computed(bins, List.filled_by(bins.count(), i => areas[i].div(widths[i])))
+}
+
+// Divides each value by the width of its bin.
+internal fn Curve.per_nanometer(self) -> Curve<N> fails Problem {
+  Curve.computed(@bins, List.filled_by(@values.size, i => @values[i].div(width<N>(@bins.bin(i)))))
+}
+
+// The ends are converted before they're subtracted, so that for fractions the widths of a range's
+// pieces add up to exactly its own.
+fn width<N: Sample>(range: Range) -> N {
+  claim if N.is_exact() { result.exact() == distance(range.low, range.high) }
+
+  exactly<N>(range.high).sub(exactly<N>(range.low))
+}
+
+// What area means, for samples that are exact.
+internal spec fn Curve.exact_area(self) -> Ratio { @area_of_first(@values.size) }
+
+spec fn Curve.area_of_first(self, count: Int) -> Ratio {
+  require 0 <= count <= @values.size
+
+  if count == 0 { return ratio(0, 1) }
+  last = count - 1
+  @area_of_first(last)
+    .plus(@values[last].exact().times(distance(@bins.edges[last], @bins.edges[count])))
+}
+
+spec fn distance(low: F64, high: F64) -> Ratio { decimal(high).minus(decimal(low)) }
