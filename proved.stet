@@ -1,10 +1,19 @@
-// A generic function's claims are proved for the types that the package calls it with. These calls
-// have them proved for both floats and fractions. Users can't import this file.
+// Rules about several calls. Users can't import this file.
 
-import ./spectra { Extension, Filter, Fraction, Light, Observer, Sample, Surface }
+import ./spectra { Bins, Extension, Filter, Fraction, Light, Observer, Sample, Surface }
+
+// The spec's first rule, as a caller would check it.
+pub fn rebinning_keeps_energy(light: Light<Fraction>, bins: Bins) -> Bool {
+  claim if bins.range() == light.range() { succeeds and result }
+
+  (before, after) = (light.energy(), light.rebinned(bins).energy())
+  before.is_at_most(after) and after.is_at_most(before)
+}
 
 data Scene<N: Sample> { light: Light<N>, filter: Filter<N>, surface: Surface<N>, eye: Observer<N> }
 
+// A generic function's claims are proved for the types that the package calls it with. These calls
+// have them proved for both floats and fractions.
 pub fn use_both(floats: Scene<F64>, fractions: Scene<Fraction>, extension: Extension?) {
   floats.use_all(extension)
   fractions.use_all(extension)
@@ -15,6 +24,9 @@ fn Scene.use_all(self, extension: Extension?) {
   _ = @light.over(@eye.range(), extension)
   _ = @filter.over(@eye.range(), extension)
   _ = @surface.over(@eye.range(), extension)
+  _ = @light.rebinned(@filter.transmittance.bins)
+  _ = @filter.rebinned(@light.density.bins)
+  _ = @surface.rebinned(@light.density.bins)
   _ = @light.plus(@light, extension)
   _ = @light.through(@filter.stacked(@filter, extension), extension)
   _ = @light.reflected_by(@surface, extension)

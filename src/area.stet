@@ -21,19 +21,37 @@ pub fn Curve.area(self) -> N fails Problem {
 // The bins have to span the same range, since fewer wavelengths would lose some of the area, and
 // more would be a guess.
 pub fn Curve.rebinned(self, bins: Bins) -> Curve<N> fails Problem {
+  claim (fails :different_range(_, _)) == (bins.range() != @range())
+  claim if N.is_exact() and bins.range() == @range() { succeeds }
+  claim if succeeds { result.is_rebinned(self, bins) }
+
   if bins.range() != @range() { fail :different_range(bins.range(), @range()) }
 
   // Widths are added up alongside the areas, so that both round alike, and a mean of floats that
   // are at most 1 can't come out above 1.
   var areas = List.filled(bins.count(), N.zero()), widths = List.filled(bins.count(), N.zero())
   alignment = bins.align(@bins)
+  spec cuts = alignment.bins.edges
+  proof if N.is_exact() { nothing_gathered(self, bins, areas, widths, cuts[0]) }
   for i, piece in alignment.pieces {
+    invariant areas.size == bins.count() and widths.size == bins.count()
+    invariant if N.is_exact() { @is_gathered(bins, areas, widths, cuts[i]) }
+
+    spec before = (areas, widths)
     piece_width = width<N>(alignment.bins.bin(i))
     areas[piece.own] = areas[piece.own].add(@values[piece.other].mul(piece_width))
     widths[piece.own] = finite(widths[piece.own].add(piece_width))
+    proof if N.is_exact() {
+      piece_gathered(self, bins, piece, cuts[i], cuts[i + 1], before, (areas, widths))
+    }
   }
 
-  Curve.computed(bins, List.filled_by(bins.count(), i => areas[i].div(widths[i])))
+  rebinned = Curve.computed(bins, List.filled_by(bins.count(), i => areas[i].div(widths[i])))
+  proof if N.is_exact() {
+    all_gathered(self, rebinned, areas, widths, cuts[cuts.size - 1])
+  }
+
+  rebinned
 }
 
 // Divides each value by the width of its bin.
@@ -62,3 +80,30 @@ spec fn Curve.area_of_first(self, count: Int) -> Ratio {
 }
 
 spec fn distance(low: F64, high: F64) -> Ratio { decimal(high).minus(decimal(low)) }
+
+// The area from the curve's low end up to a wavelength.
+spec fn Curve.area_below(self, wavelength: F64) -> Ratio {
+  opaque
+  index = @bins.find(wavelength) else return ratio(0, 1)
+  @area_of_first(index).plus(@values[index].exact().times(distance(@bins.edges[index], wavelength)))
+}
+
+spec fn Curve.area_between(self, low: F64, high: F64) -> Ratio {
+  @area_below(high).minus(@area_below(low))
+}
+
+// Whether this curve is `source` on other bins. If the samples are exact, no area is lost or gained
+// in all, and none has moved from one bin to another.
+internal spec fn Curve.is_rebinned(self, source: Curve<N>, bins: Bins) -> Bool {
+  @bins == bins
+    and if N.is_exact() {
+      @exact_area() == source.exact_area() and @has_shares_of(source)
+    }
+}
+
+spec fn Curve.has_shares_of(self, source: Curve<N>) -> Bool {
+  every i, value in @values {
+    (low, high) = (@bins.edges[i], @bins.edges[i + 1])
+    value.exact().times(distance(low, high)) == source.area_between(low, high)
+  }
+}

@@ -1,11 +1,14 @@
 // A quantity that varies with wavelength. Lights, filters, surfaces, pigments and observers are all
 // made of these.
 
-part area
+part area, area_proofs
 
-import ./bins { Alignment, Bins, Range }
+import ./bins { Alignment, Bins, Piece, Range }
 import ./problem { Problem }
-import ./ratio { Ratio, decimal, ratio }
+import ./ratio {
+  Ratio, decimal, equal_floats, gaps_add_up, minus_undoes_plus, plus_regroups, ratio,
+  times_distributes, zero_laws,
+}
 import ./sample { Sample, finite, is_amount, is_share }
 
 // The curve is level across each bin, and unknown outside its range.

@@ -31,6 +31,10 @@ pub fn Filter.over(self, range: Range, extension: Extension? = none) -> Filter<N
 // Moves the filter to other bins that span the same range. It passes as much of a flat light as it
 // did, but coarser bins change what it does to other lights.
 pub fn Filter.rebinned(self, bins: Bins) -> Filter<N> fails Problem {
+  claim (fails :different_range(_, _)) == (bins.range() != @range())
+  claim if N.is_exact() and bins.range() == @range() { succeeds }
+  claim if succeeds { result.transmittance.is_rebinned(@transmittance, bins) }
+
   Filter { transmittance: @transmittance.rebinned(bins) }
 }
 

@@ -43,6 +43,10 @@ pub fn Light.over(self, range: Range, extension: Extension? = none) -> Light<N> 
 
 // Moves the light to other bins that span the same range, and keeps its energy.
 pub fn Light.rebinned(self, bins: Bins) -> Light<N> fails Problem {
+  claim (fails :different_range(_, _)) == (bins.range() != @range())
+  claim if N.is_exact() and bins.range() == @range() { succeeds }
+  claim if succeeds { result.density.is_rebinned(@density, bins) }
+
   Light { density: @density.rebinned(bins) }
 }
 

@@ -145,6 +145,22 @@ pub proof fn plus_regroups(x: Ratio, y: Ratio, z: Ratio) {
   arithmetic(x.top, x.bottom, y.top * z.bottom + z.top * y.bottom, y.bottom * z.bottom)
 }
 
+pub proof fn minus_undoes_plus(x: Ratio, y: Ratio) {
+  claim x.plus(y).minus(x) == y
+  claim x.plus(y.minus(x)) == y
+
+  is_its_own_ratio(x)
+  is_its_own_ratio(y)
+  arithmetic(x.top, x.bottom, y.top, y.bottom)
+  arithmetic(y.top, y.bottom, x.top, x.bottom)
+  (sum, gap) = (x.top * y.bottom + y.top * x.bottom, y.top * x.bottom - x.top * y.bottom)
+  both = x.bottom * y.bottom
+  arithmetic(sum, both, x.top, x.bottom)
+  arithmetic(x.top, x.bottom, gap, both)
+  same_ratio(sum * x.bottom - x.top * both, both * x.bottom, y.top, y.bottom)
+  same_ratio(x.top * both + gap * x.bottom, x.bottom * both, y.top, y.bottom)
+}
+
 pub proof fn gaps_add_up(x: Ratio, y: Ratio, z: Ratio) {
   claim y.minus(x).plus(z.minus(y)) == z.minus(x)
 

@@ -29,5 +29,9 @@ pub fn Surface.over(self, range: Range, extension: Extension? = none) -> Surface
 // Moves the surface to other bins that span the same range. It reflects as much of a flat light as
 // it did, but coarser bins change what it does to other lights.
 pub fn Surface.rebinned(self, bins: Bins) -> Surface<N> fails Problem {
+  claim (fails :different_range(_, _)) == (bins.range() != @range())
+  claim if N.is_exact() and bins.range() == @range() { succeeds }
+  claim if succeeds { result.reflectance.is_rebinned(@reflectance, bins) }
+
   Surface { reflectance: @reflectance.rebinned(bins) }
 }
