@@ -79,7 +79,17 @@ internal fn Curve.map(self, operation: pure fn(N) -> N) -> Curve<N> fails Proble
 
 // Multiplies the two curves, over this one's range.
 internal fn Curve.product(self, other: Curve<N>, extension: Extension?) -> Curve<N> fails Problem {
-  claim (fails :uncovered(_, _)) == (extension is none and not other.range().covers(@range()))
+  claim (fails :uncovered(_, _)) == not other.reaches(@range(), extension)
+  claim if fails {
+    fails :uncovered(_, _) or (fails :overflow and not N.is_exact())
+  }
+
+  claim if succeeds { result.is_product(self, other, extension) }
+
+  // Shares of amounts can't overflow, or be more than the amounts.
+  claim if @values.all(value => is_amount(value)) and other.values.all(value => is_share(value)) {
+    if succeeds { result.is_under(self) } else { fails :uncovered(_, _) }
+  }
 
   @combine(other, extension, (a, b) => a.mul(b))
 }
@@ -148,6 +158,10 @@ internal fn Curve.combine_three(
 
 // Returns a bin's value, or the extension's if the index is past either end.
 fn Curve.extended_value(self, index: Int, extension: Extension?) -> N {
+  claim if @values.all(value => is_share(value)) {
+    N.zero().never_exceeds(result) and result.never_exceeds(N.one())
+  }
+
   claim every wavelength: F64 {
     if @bins.is_in(index, wavelength) { identical(result, @level(wavelength, extension)) }
   }
@@ -195,6 +209,31 @@ internal spec fn Curve.is_fitted(
   @range() == range and every wavelength: F64 {
     if range.low <= wavelength < range.high {
       identical(@level(wavelength, none), source.level(wavelength, extension))
+    }
+  }
+}
+
+// Whether this curve is `first` times `second`, all across the first's range.
+internal spec fn Curve.is_product(
+  self,
+  first: Curve<N>,
+  second: Curve<N>,
+  extension: Extension?,
+) -> Bool {
+  @range() == first.range() and every wavelength: F64 {
+    if @range().low <= wavelength < @range().high {
+      identical(
+        @level(wavelength, none),
+        first.level(wavelength, none).mul(second.level(wavelength, extension)),
+      )
+    }
+  }
+}
+
+internal spec fn Curve.is_under(self, other: Curve<N>) -> Bool {
+  every wavelength: F64 {
+    if @range().low <= wavelength < @range().high {
+      @level(wavelength, none).never_exceeds(other.level(wavelength, none))
     }
   }
 }

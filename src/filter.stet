@@ -42,6 +42,11 @@ pub fn Filter.rebinned(self, bins: Bins) -> Filter<N> fails Problem {
 // other's range or be extended to it.
 pub fn Filter.stacked(self, other: Filter<N>, extension: Extension? = none) -> Filter<N>
     fails Problem {
+  claim (fails :uncovered(_, _)) == (extension is none and @range() != other.range())
+  claim if fails {
+    fails :uncovered(_, _) or (fails :overflow and not N.is_exact())
+  }
+
   claim if succeeds { result.range() == @range().spanning(other.range()) }
   claim if succeeds {
     every wavelength: F64 {

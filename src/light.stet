@@ -59,6 +59,11 @@ pub fn Light.scaled(self, factor: N) -> Light<N> fails Problem {
 // Returns both lights shining together. Each has to cover the other's range or be extended to it,
 // so that none of either is lost.
 pub fn Light.plus(self, other: Light<N>, extension: Extension? = none) -> Light<N> fails Problem {
+  claim (fails :uncovered(_, _)) == (extension is none and @range() != other.range())
+  claim if fails {
+    fails :uncovered(_, _) or (fails :overflow and not N.is_exact())
+  }
+
   claim if succeeds { result.range() == @range().spanning(other.range()) }
   claim if succeeds {
     every wavelength: F64 {
@@ -78,6 +83,16 @@ pub fn Light.plus(self, other: Light<N>, extension: Extension? = none) -> Light<
 // it.
 pub fn Light.through(self, filter: Filter<N>, extension: Extension? = none) -> Light<N>
     fails Problem {
+  claim if filter.transmittance.reaches(@range(), extension) {
+    succeeds
+  } else {
+    fails :uncovered(_, _)
+  }
+
+  claim if succeeds {
+    result.density.is_product(@density, filter.transmittance, extension)
+  }
+
   claim if succeeds { result.is_within(self) }
 
   @dimmed(filter.transmittance, extension)
@@ -87,6 +102,16 @@ pub fn Light.through(self, filter: Filter<N>, extension: Extension? = none) -> L
 // it.
 pub fn Light.reflected_by(self, surface: Surface<N>, extension: Extension? = none) -> Light<N>
     fails Problem {
+  claim if surface.reflectance.reaches(@range(), extension) {
+    succeeds
+  } else {
+    fails :uncovered(_, _)
+  }
+
+  claim if succeeds {
+    result.density.is_product(@density, surface.reflectance, extension)
+  }
+
   claim if succeeds { result.is_within(self) }
 
   @dimmed(surface.reflectance, extension)
@@ -95,7 +120,9 @@ pub fn Light.reflected_by(self, surface: Surface<N>, extension: Extension? = non
 fn Light.dimmed(self, shares: Curve<N>, extension: Extension?) -> Light<N> fails Problem {
   proved require shares.values.all(share => is_share(share))
 
-  claim if succeeds { result.is_within(self) }
+  claim if shares.reaches(@range(), extension) { succeeds } else { fails :uncovered(_, _) }
+  claim if succeeds { result.density.is_product(@density, shares, extension) }
+  claim if succeeds { result.is_within(self) } by { top_is_within(result, self) }
 
   Light { density: @density.product(shares, extension) }
 }
@@ -107,4 +134,16 @@ spec fn Light.is_within(self, source: Light<N>) -> Bool {
       source.density.at(wavelength) is some(before) and after.never_exceeds(before)
     }
   }
+}
+
+// The top of a range has the same values as any wavelength that's in both curves' last bins.
+proof fn top_is_within<N: Sample>(after: Light<N>, before: Light<N>) {
+  require after.range() == before.range(), after.density.is_under(before.density)
+
+  claim after.is_within(before)
+
+  (own, theirs) = (after.density, before.density)
+  inside = max(own.bins.edges[own.values.size - 1], theirs.bins.edges[theirs.values.size - 1])
+  prove identical(own.level(inside, none), own.values[own.values.size - 1])
+  prove identical(theirs.level(inside, none), theirs.values[theirs.values.size - 1])
 }

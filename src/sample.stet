@@ -30,7 +30,7 @@ pub trait Sample: Owned + Copy {
         and Self.zero().never_exceeds(self)
         and Self.zero().never_exceeds(other)
         and other.never_exceeds(Self.one()) {
-          result.never_exceeds(self)
+          result.is_finite() and result.never_exceeds(self)
         }
 
   div(self, other: Self) -> Self uses nothing
@@ -89,6 +89,7 @@ pub Fraction is Sample {
   fn is_at_most(self, other: Fraction) -> Bool { @is_at_most(other) }
 
   spec fn never_exceeds(self, other: Fraction) -> Bool {
+    opaque
     @top() * other.bottom() <= other.top() * @bottom()
   }
 
