@@ -67,6 +67,10 @@ fn width<N: Sample>(range: Range) -> N {
   exactly<N>(range.high).sub(exactly<N>(range.low))
 }
 
+internal spec fn Curve.has_area(self, area: N) -> Bool {
+  @area() returns own and identical(own, area)
+}
+
 // What area means, for samples that are exact.
 internal spec fn Curve.exact_area(self) -> Ratio { @area_of_first(@values.size) }
 

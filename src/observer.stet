@@ -34,10 +34,26 @@ pub fn Observer.range(self) -> Range { @span }
 pub fn Observer.response(self, light: Light<N>, extension: Extension? = none) -> List<N>
     fails Problem {
   claim (fails :uncovered(_, _)) == (extension is none and not @is_inside(light.range()))
+  claim if fails {
+    fails :uncovered(_, _) or (fails :overflow and not N.is_exact())
+  }
+
+  claim if succeeds { @responds_with(result, light.density, extension) }
 
   seen = light.over(@span, extension)
   var responses = List<N>()
-  for channel in @channels { responses.push(channel.product(seen.density, none).area()) }
+  for i, channel in @channels {
+    invariant responses.size == i
+    invariant every k in 0..i {
+      is_response(responses[k], @channels[k], light.density, extension)
+    }
+
+    weighted = channel.product(seen.density, none)
+    response = weighted.area()
+    proof is_area_of(response, weighted, channel, light.density, extension)
+    responses.push(response)
+  }
+
   responses
 }
 
@@ -51,6 +67,25 @@ pub fn Observer.surface_response(
 ) -> List<N> fails Problem {
   claim (fails :uncovered(_, _))
     == (extension is none and not (@is_inside(light.range()) and @is_inside(surface.range())))
+  claim if fails {
+    fails :uncovered(_, _) or (fails :overflow and not N.is_exact())
+  }
+
+  claim if succeeds {
+    any reflected: Curve<N> {
+      @responds_with(result, reflected, none)
+        and reflected.range() == @span
+        and every wavelength: F64 {
+          if @span.low <= wavelength < @span.high {
+            (falling, share) = (
+              light.density.level(wavelength, extension),
+              surface.reflectance.level(wavelength, extension),
+            )
+            identical(reflected.level(wavelength, none), falling.mul(share))
+          }
+        }
+    }
+  }
 
   @response(light.over(@span, extension).reflected_by(surface, extension))
 }
@@ -60,4 +95,41 @@ spec fn Observer.is_inside(self, range: Range) -> Bool {
   every channel in @channels {
     range.low <= channel.range().low and channel.range().high <= range.high
   }
+}
+
+spec fn Observer.responds_with(
+  self,
+  responses: [N],
+  density: Curve<N>,
+  extension: Extension?,
+) -> Bool {
+  responses.size == @channels.size
+    and every i, channel in @channels { is_response(responses[i], channel, density, extension) }
+}
+
+// Whether a response is the area under the channel's sensitivity times the light's density.
+spec fn is_response<N: Sample>(
+  response: N,
+  channel: Curve<N>,
+  density: Curve<N>,
+  extension: Extension?,
+) -> Bool {
+  opaque
+  any weighted: Curve<N> {
+    weighted.is_product(channel, density, extension) and weighted.has_area(response)
+  }
+}
+
+proof fn is_area_of<N: Sample>(
+  response: N,
+  weighted: Curve<N>,
+  channel: Curve<N>,
+  density: Curve<N>,
+  extension: Extension?,
+) {
+  require weighted.is_product(channel, density, extension), weighted.has_area(response)
+
+  claim is_response(response, channel, density, extension)
+
+  unfold is_response(response, channel, density, extension)
 }
