@@ -4,7 +4,7 @@ part of curve
 
 // Returns the sum of each bin's value times its width.
 pub fn Curve.area(self) -> N fails Problem {
-  claim succeeds or fails :overflow
+  claim if succeeds { result.is_finite() } else { fails :overflow }
   claim if N.is_exact() { succeeds and result.exact() == @exact_area() }
 
   var total = N.zero()

@@ -5,40 +5,6 @@ part of observer
 // A light that parts a pair. `light` is its index in the list that was given.
 pub data Drift<N: Sample = F64> { light: Int, difference: N }
 
-// Returns how far apart two surfaces look under a light, from 0 for a match to 1 for black against
-// white. It's the widest gap in any channel, as a share of the widest that any two surfaces could
-// have there. So it doesn't depend on the light's brightness or a channel's units, much as an eye
-// adapts to the light. A channel that the light doesn't reach sees no gap.
-pub fn Observer.difference(
-  self,
-  first: Surface<N>,
-  second: Surface<N>,
-  light: Light<N>,
-  extension: Extension? = none,
-) -> N fails Problem {
-  claim if succeeds and extension is none {
-    @is_inside(first.range()) and @is_inside(second.range()) and @is_inside(light.range())
-  }
-
-  density = light.density.over(@span, extension)
-  gaps = first.reflectance.over(@span, extension)
-    .combine(second.reflectance, extension, (a, b) => a.sub(b))
-
-  var worst = N.zero()
-  for channel in @channels {
-    weights = channel.product(density, none)
-
-    // Both areas are taken on the same bins, so that rounding can't push their ratio above 1.
-    widest = weights.combine(gaps, none, (weight, _) => magnitude(weight)).area()
-    if widest.is_zero() { continue }
-
-    share = magnitude(weights.product(gaps, none).area()).div(widest)
-    if worst.is_at_most(share) { worst = share }
-  }
-
-  worst
-}
-
 // Returns each of `lights` under which the pair's difference is above the tolerance, in order. It
 // fails with `:no_match` if the pair differs by that much even under `matched_under`.
 pub fn Observer.drifts(

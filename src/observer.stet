@@ -1,12 +1,12 @@
 // Eyes and cameras, which reduce a whole curve to one number for each channel.
 
-part drift
+part difference, drift
 
 import ./bins { Range }
 import ./curve { Curve, Extension }
 import ./light { Light }
 import ./problem { Problem }
-import ./sample { Sample, is_amount, magnitude }
+import ./sample { Sample, is_amount, magnitude, order_carries }
 import ./surface { Surface }
 
 // The range spans all of the channels, and each is blind outside its own curve. A sensitivity may

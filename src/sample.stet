@@ -36,6 +36,7 @@ pub trait Sample: Owned + Copy {
   div(self, other: Self) -> Self uses nothing
     require not other.is_zero()
     claim if Self.is_exact() { result.exact().times(other.exact()) == @exact() }
+    claim if @is_finite() and other.is_finite() { result.never_exceeds(result) }  // It isn't NaN.
 
   is_zero(self) -> Bool uses nothing
 
@@ -104,6 +105,9 @@ pub fn is_amount<N: Sample>(number: N) -> Bool {
 pub fn is_share<N: Sample>(number: N) -> Bool { is_amount(number) and number.is_at_most(N.one()) }
 
 pub fn magnitude<N: Sample>(number: N) -> N {
+  claim identical(result, number) or identical(result, N.zero().sub(number))
+  claim if number.is_finite() { result.is_finite() and N.zero().never_exceeds(result) }
+
   if N.zero().is_at_most(number) { number } else { N.zero().sub(number) }
 }
 
@@ -111,4 +115,12 @@ pub fn magnitude<N: Sample>(number: N) -> N {
 pub fn finite<N: Sample>(take number: N) -> N fails Problem {
   if not number.is_finite() { fail :overflow }
   number
+}
+
+pub proof fn order_carries<N: Sample>(low: N, high: N) {
+  require low.never_exceeds(high)
+
+  claim every lower: N {
+    if lower.never_exceeds(low) { lower.never_exceeds(high) }
+  }
 }

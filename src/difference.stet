@@ -1,0 +1,161 @@
+// How far apart two surfaces look to an observer.
+
+part of observer
+
+// Returns how far apart two surfaces look under a light, from 0 for a match to 1 for black against
+// white. It's the widest gap in any channel, as a share of the widest that any two surfaces could
+// have there. So it doesn't depend on the light's brightness or a channel's units, much as an eye
+// adapts to the light. A channel that the light doesn't reach sees no gap.
+pub fn Observer.difference(
+  self,
+  first: Surface<N>,
+  second: Surface<N>,
+  light: Light<N>,
+  extension: Extension? = none,
+) -> N fails Problem {
+  claim (fails :uncovered(_, _)) == @needs_a_guess(first, second, light, extension)
+  claim if fails {
+    fails :uncovered(_, _) or (fails :overflow and not N.is_exact())
+  }
+
+  claim if succeeds {
+    any density: Curve<N> {
+      any gaps: Curve<N> {
+        density.is_fitted(light.density, @span, extension)
+          and is_gap(gaps, first, second, @span, extension)
+          and @is_worst(result, density, gaps)
+      }
+    }
+  }
+
+  density = light.density.over(@span, extension)
+  gaps = first.reflectance.over(@span, extension)
+    .combine(second.reflectance, extension, (a, b) => a.sub(b))
+  prove is_gap(gaps, first, second, @span, extension)
+  @worst_difference(density, gaps)
+}
+
+fn Observer.worst_difference(self, density: Curve<N>, gaps: Curve<N>) -> N fails Problem {
+  proved require density.range() == @span, gaps.range() == @span
+
+  claim if succeeds {
+    @is_worst(result, density, gaps)
+  } else {
+    fails :overflow and not N.is_exact()
+  }
+
+  var worst = N.zero()
+  for i, channel in @channels {
+    invariant every k in 0..i {
+      channel_difference(@channels[k], density, gaps) returns share and share.never_exceeds(worst)
+    }
+
+    invariant identical(worst, N.zero()) or any k in 0..i {
+      channel_difference(@channels[k], density, gaps) returns share and identical(share, worst)
+    }
+
+    invariant worst.never_exceeds(worst)
+
+    share = channel_difference(channel, density, gaps)
+    if worst.is_at_most(share) {
+      proof order_carries(worst, share)
+      worst = share
+    }
+  }
+
+  worst
+}
+
+// Returns the gap that one channel sees, as a share of the widest that it could.
+fn channel_difference<N: Sample>(channel: Curve<N>, density: Curve<N>, gaps: Curve<N>) -> N
+    fails Problem {
+  claim if density.reaches(channel.range(), none)
+      and gaps.reaches(channel.range(), none)
+      and fails {
+    fails :overflow and not N.is_exact()
+  }
+
+  claim if succeeds { result.never_exceeds(result) }
+  claim if succeeds {
+    any weights: Curve<N> {
+      weights.is_product(channel, density, none) and is_weighted_mean(result, weights, gaps)
+    }
+  }
+
+  weights = channel.product(density, none)
+
+  // Both areas are taken on the same bins, so that rounding can't push their ratio above 1.
+  sizes = weights.combine(gaps, none, (weight, _) => magnitude(weight))
+  prove is_magnitude(sizes, weights)
+  widest = sizes.area()
+  if widest.is_zero() { return N.zero() }
+
+  magnitude(weights.product(gaps, none).area()).div(widest)
+}
+
+spec fn Observer.needs_a_guess(
+  self,
+  first: Surface<N>,
+  second: Surface<N>,
+  light: Light<N>,
+  extension: Extension?,
+) -> Bool {
+  extension is none
+    and not (@is_inside(first.range()) and @is_inside(second.range()) and @is_inside(light.range()))
+}
+
+// Whether `gaps` is the first surface less the second, all across a range.
+spec fn is_gap<N: Sample>(
+  gaps: Curve<N>,
+  first: Surface<N>,
+  second: Surface<N>,
+  range: Range,
+  extension: Extension?,
+) -> Bool {
+  opaque
+  gaps.range() == range and every wavelength: F64 {
+    if range.low <= wavelength < range.high {
+      (own, theirs) = (
+        first.reflectance.level(wavelength, extension),
+        second.reflectance.level(wavelength, extension),
+      )
+      identical(gaps.level(wavelength, none), own.sub(theirs))
+    }
+  }
+}
+
+spec fn Observer.is_worst(self, worst: N, density: Curve<N>, gaps: Curve<N>) -> Bool {
+  opaque
+  (every channel in @channels {
+    channel_difference(channel, density, gaps) returns share and share.never_exceeds(worst)
+  })
+    and (identical(worst, N.zero()) or any channel in @channels {
+      channel_difference(channel, density, gaps) returns share and identical(share, worst)
+    })
+}
+
+// Whether `share` is |area of weights times gaps| / area of |weights|, or zero if that has no area.
+spec fn is_weighted_mean<N: Sample>(share: N, weights: Curve<N>, gaps: Curve<N>) -> Bool {
+  any sizes: Curve<N> {
+    is_magnitude(sizes, weights)
+      and sizes.area() returns widest
+      and if widest.is_zero() {
+        identical(share, N.zero())
+      } else {
+        any weighted: Curve<N> {
+          weighted.is_product(weights, gaps, none)
+            and weighted.area() returns gap
+            and identical(share, magnitude(gap).div(widest))
+        }
+      }
+  }
+}
+
+spec fn is_magnitude<N: Sample>(sizes: Curve<N>, curve: Curve<N>) -> Bool {
+  opaque
+  sizes.range() == curve.range() and every wavelength: F64 {
+    if curve.range().low <= wavelength < curve.range().high {
+      identical(sizes.level(wavelength, none), magnitude(curve.level(wavelength, none)))
+    }
+  }
+}
