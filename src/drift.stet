@@ -16,15 +16,40 @@ pub fn Observer.drifts(
   tolerance: N,
   extension: Extension? = none,
 ) -> List<Drift<N>> fails Problem {
+  spec is_short = @needs_a_guess(first, second, matched_under, extension)
+    or any light in lights { @needs_a_guess(first, second, light, extension) }
+
+  claim (fails :bad_amount) == not is_amount(tolerance)
+  claim if is_short { fails } else { never (fails :uncovered(_, _)) }
+  claim if is_amount(tolerance)
+      and @difference(first, second, matched_under, extension) returns difference {
+    (fails :no_match) == not difference.never_exceeds(tolerance)
+  }
+
+  claim if fails {
+    fails :bad_amount
+      or fails :no_match
+      or fails :uncovered(_, _)
+      or (fails :overflow and not N.is_exact())
+  }
+
+  // Each drift has its own light's difference, and they're in order, with none twice.
   claim if succeeds {
-    every drift in result { 0 <= drift.light < lights.size }
+    every drift in result {
+      0 <= drift.light < lights.size
+        and @difference(first, second, lights[drift.light], extension) returns difference
+        and identical(drift.difference, difference)
+    }
+  }
+
+  claim if succeeds {
+    every i in 1..result.size { result[i - 1].light < result[i].light }
   }
 
   claim if succeeds {
     every i, light in lights {
-      if @difference(first, second, light, extension) returns difference {
-        result.any(drift => drift.light == i) == not difference.never_exceeds(tolerance)
-      }
+      @difference(first, second, light, extension) returns difference
+        and result.any(drift => drift.light == i) == not difference.never_exceeds(tolerance)
     }
   }
 
