@@ -102,58 +102,62 @@ internal inline fn Curve.combine(
   extension: Extension?,
   operation: pure fn(N, N) -> N,
 ) -> Curve<N> fails Problem {
-  alignment = @align(other, extension)
+  alignment = align(@bins, other, extension)
   values = alignment.pieces.map(
     piece => operation(@values[piece.own], other.extended_value(piece.other, extension))
   )
   Curve.computed(alignment.bins, values)
 }
 
-// Lines another curve up with this one, or refuses if that would take a guess about it.
-fn Curve.align(self, other: Curve<N>, extension: Extension?) -> Alignment fails Problem {
-  claim if extension is none and not other.range().covers(@range()) {
+// Lines a curve up with some bins, or refuses if that would take a guess about it.
+fn align<N: Sample>(bins: Bins, other: Curve<N>, extension: Extension?) -> Alignment fails Problem {
+  claim if extension is none and not other.range().covers(bins.range()) {
     fails :uncovered(_, _)
   } else {
     succeeds
   }
 
   claim if succeeds {
-    result.bins.range() == @range() and result.pieces.size == result.bins.count()
+    result.bins.range() == bins.range() and result.pieces.size == result.bins.count()
   }
 
   claim if succeeds {
     every wavelength: F64 {
       if result.bins.find(wavelength) is some(i) {
-        @bins.find(wavelength) == result.pieces[i].own
-          and (wavelength == @range().high or other.bins.is_in(result.pieces[i].other, wavelength))
+        bins.find(wavelength) == result.pieces[i].own
+          and (wavelength == bins.range().high
+            or other.bins.is_in(result.pieces[i].other, wavelength))
       }
     }
   }
 
-  if extension is none and not other.range().covers(@range()) {
-    fail :uncovered(@range(), other.range())
+  if extension is none and not other.range().covers(bins.range()) {
+    fail :uncovered(bins.range(), other.range())
   }
 
-  @bins.align(other.bins)
+  bins.align(other.bins)
 }
 
 // The same as `combine`, for three curves.
-internal fn Curve.combine_three(
+internal inline fn Curve.combine_three(
   self,
   second: Curve<N>,
   third: Curve<N>,
   extension: Extension?,
   operation: pure fn(N, N, N) -> N fails Problem,
 ) -> Curve<N> fails Problem {
-  // Once the first is cut at every edge, the others take on exactly its bins.
-  firsts = @combine(second, extension, (a, _) => a).combine(third, extension, (a, _) => a)
-  seconds = firsts.combine(second, extension, (_, b) => b)
-  thirds = firsts.combine(third, extension, (_, c) => c)
-  values = List.filled_by(
-    firsts.values.size,
-    i => operation(firsts.values[i], seconds.values[i], thirds.values[i]),
-  )
-  Curve.computed(firsts.bins, values)
+  inner = align(@bins, second, extension)
+  outer = align(inner.bins, third, extension)
+  values = outer.pieces.map(piece => {
+    whole = inner.pieces[piece.own]
+    operation(
+      @values[whole.own],
+      second.extended_value(whole.other, extension),
+      third.extended_value(piece.other, extension),
+    )
+  })
+
+  Curve.computed(outer.bins, values)
 }
 
 // Returns a bin's value, or the extension's if the index is past either end.

@@ -64,6 +64,17 @@ pub fn Pigment.blend(parts: [(Pigment, F64)], extension: Extension? = none) -> P
 // Returns a coat that's thick enough to hide what's under it. No coat is where the pigment neither
 // absorbs nor scatters, so that fails with `:transparent`.
 pub fn Pigment.opaque(self) -> Surface fails Problem {
+  claim succeeds or fails :transparent(_)
+  claim if succeeds { result.range() == @range() }
+  claim if succeeds {
+    every wavelength: F64 {
+      if @range().low <= wavelength < @range().high {
+        (k, s) = (@absorption.level(wavelength, none), @scattering.level(wavelength, none))
+        identical(result.reflectance.level(wavelength, none), kubelka_munk.opaque_reflectance(k, s))
+      }
+    }
+  }
+
   hiding = @absorption.combine(@scattering, none, (k, s) => max(k, s))
   if hiding.first_zero() is some(bin) { fail :transparent(bin) }
   Surface(@absorption.combine(@scattering, none, (k, s) => kubelka_munk.opaque_reflectance(k, s)))
@@ -77,6 +88,24 @@ pub fn Pigment.coat_on(
   thickness: F64,
   extension: Extension? = none,
 ) -> Surface fails Problem {
+  claim (fails :bad_amount) == not is_amount(thickness)
+  claim if is_amount(thickness) {
+    (fails :uncovered(_, _)) == not @absorption.reaches(ground.range(), extension)
+  }
+
+  claim if succeeds { result.range() == ground.range() }
+  claim if succeeds {
+    every wavelength: F64 {
+      if ground.range().low <= wavelength < ground.range().high {
+        (k, s) =
+          (@absorption.level(wavelength, extension), @scattering.level(wavelength, extension))
+        under = ground.reflectance.level(wavelength, none)
+        kubelka_munk.coat_reflectance(k, s, thickness, under) returns share
+          and identical(result.reflectance.level(wavelength, none), share)
+      }
+    }
+  }
+
   if not is_amount(thickness) { fail :bad_amount }
   Surface(ground.reflectance.combine_three(@absorption, @scattering, extension, (under, k, s) => {
     kubelka_munk.coat_reflectance(k, s, thickness, under)
