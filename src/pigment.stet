@@ -44,15 +44,54 @@ pub fn Pigment.range(self) -> Range { @absorption.range() }
 // the others' ranges or be extended to them.
 pub fn Pigment.blend(parts: [(Pigment, F64)], extension: Extension? = none) -> Pigment
     fails Problem {
+  spec whole = parts.sum(((_, amount)) => amount)
+
+  claim (fails :bad_amount) == parts.any(((_, amount)) => not is_amount(amount))
+  claim if fails :uncovered(_, _) { extension is none and not have_one_range(parts) }
+  claim if succeeds { extension is not none or have_one_range(parts) }
+  claim if succeeds {
+    every part in parts { result.range().covers(part.0.range()) }
+  }
+
+  claim if succeeds {
+    every wavelength: F64 {
+      if result.range().low <= wavelength < result.range().high {
+        identical(
+          result.levels(wavelength, none),
+          mixed(parts, parts.size, whole, wavelength, extension),
+        )
+      }
+    }
+  }
+
   if not parts.all(((_, amount)) => is_amount(amount)) { fail :bad_amount }
   total = finite(parts.sum(((_, amount)) => amount))
   if total == 0 { fail :nothing_to_blend }
 
   var span = parts[0].0.range()
-  for (pigment, _) in parts { span = span.spanning(pigment.range()) }
+  for i, (pigment, _) in parts {
+    invariant every k in 0..i { span.covers(parts[k].0.range()) }
+    invariant if have_one_range(parts) { span == parts[0].0.range() }
+
+    span = span.spanning(pigment.range())
+  }
 
   var absorption = Curve.flat(span, 0.0), scattering = Curve.flat(span, 0.0)
-  for (pigment, amount) in parts {
+  for i, (pigment, amount) in parts {
+    invariant absorption.range() == span and scattering.range() == span
+    invariant if extension is none {
+      every k in 0..i { parts[k].0.range() == span }
+    }
+
+    invariant every wavelength: F64 {
+      if span.low <= wavelength < span.high {
+        identical(
+          (absorption.level(wavelength, none), scattering.level(wavelength, none)),
+          mixed(parts, i, total, wavelength, extension),
+        )
+      }
+    }
+
     share = amount / total
     absorption = absorption.combine(pigment.absorption, extension, (sum, k) => sum + share * k)
     scattering = scattering.combine(pigment.scattering, extension, (sum, s) => sum + share * s)
@@ -69,7 +108,7 @@ pub fn Pigment.opaque(self) -> Surface fails Problem {
   claim if succeeds {
     every wavelength: F64 {
       if @range().low <= wavelength < @range().high {
-        (k, s) = (@absorption.level(wavelength, none), @scattering.level(wavelength, none))
+        (k, s) = @levels(wavelength, none)
         identical(result.reflectance.level(wavelength, none), kubelka_munk.opaque_reflectance(k, s))
       }
     }
@@ -97,8 +136,7 @@ pub fn Pigment.coat_on(
   claim if succeeds {
     every wavelength: F64 {
       if ground.range().low <= wavelength < ground.range().high {
-        (k, s) =
-          (@absorption.level(wavelength, extension), @scattering.level(wavelength, extension))
+        (k, s) = @levels(wavelength, extension)
         under = ground.reflectance.level(wavelength, none)
         kubelka_munk.coat_reflectance(k, s, thickness, under) returns share
           and identical(result.reflectance.level(wavelength, none), share)
@@ -110,4 +148,30 @@ pub fn Pigment.coat_on(
   Surface(ground.reflectance.combine_three(@absorption, @scattering, extension, (under, k, s) => {
     kubelka_munk.coat_reflectance(k, s, thickness, under)
   }))
+}
+
+// K and S just above a wavelength, once the pigment has been extended.
+spec fn Pigment.levels(self, wavelength: F64, extension: Extension?) -> (F64, F64) {
+  (@absorption.level(wavelength, extension), @scattering.level(wavelength, extension))
+}
+
+spec fn have_one_range(parts: [(Pigment, F64)]) -> Bool {
+  every part in parts { part.0.range() == parts[0].0.range() }
+}
+
+// The K and S of the first `count` parts, each weighed by its share of the whole amount.
+spec fn mixed(
+  parts: [(Pigment, F64)],
+  count: Int,
+  whole: F64,
+  wavelength: F64,
+  extension: Extension?,
+) -> (F64, F64) {
+  require 0 <= count <= parts.size
+
+  if count == 0 { return (0, 0) }
+  (pigment, amount) = parts[count - 1]
+  (k, s) = pigment.levels(wavelength, extension)
+  (k_before, s_before) = mixed(parts, count - 1, whole, wavelength, extension)
+  (k_before + amount / whole * k, s_before + amount / whole * s)
 }
