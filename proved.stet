@@ -20,6 +20,10 @@ pub fn use_both(floats: Scene<F64>, fractions: Scene<Fraction>, extension: Exten
 }
 
 fn Scene.use_all(self, extension: Extension?) {
+  _ = Light(@light.density).scaled(N.one())
+  _ = Filter(@light.density).at_thickness(2)
+  _ = Surface(@light.density)
+  _ = Observer(@eye.channels)
   _ = @light.energy()
   _ = @light.over(@eye.range(), extension)
   _ = @filter.over(@eye.range(), extension)

@@ -241,3 +241,10 @@ internal spec fn Curve.is_under(self, other: Curve<N>) -> Bool {
     }
   }
 }
+
+// Whether every value is from 0 to 1.
+internal spec fn Curve.is_passive(self) -> Bool {
+  every value in @values {
+    N.zero().never_exceeds(value) and value.never_exceeds(N.one())
+  }
+}

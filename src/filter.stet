@@ -12,6 +12,9 @@ pub type Filter<N: Sample = F64> { pub readonly transmittance: Curve<N> }
 pub Filter is Equal
 
 pub fn Filter.new(take transmittance: Curve<N>) -> Filter<N> fails Problem {
+  claim succeeds == transmittance.is_passive()
+  claim if succeeds { identical(result.transmittance, transmittance) }
+
   transmittance.check_shares()
   Filter { transmittance }
 }
@@ -67,6 +70,14 @@ pub fn Filter.stacked(self, other: Filter<N>, extension: Extension? = none) -> F
 // Returns the same material, `ratio` times as thick. By the Beer-Lambert law, that multiplies its
 // absorbance. The result holds floats, since a power of a fraction needn't be a fraction.
 pub fn Filter.at_thickness(self, ratio: F64) -> Filter<F64> fails Problem {
+  claim (fails :bad_amount) == not is_amount(ratio)
+  claim if succeeds {
+    result.transmittance.bins == @transmittance.bins and every i, value in @transmittance.values {
+      value.to_float() is some(share)
+        and identical(result.transmittance.values[i], share.pow(ratio))
+    }
+  }
+
   if not is_amount(ratio) { fail :bad_amount }
   Filter { transmittance: @transmittance.to_floats().map(share => share.pow(ratio)) }
 }

@@ -14,6 +14,9 @@ pub type Light<N: Sample = F64> { pub readonly density: Curve<N> }
 pub Light is Equal
 
 pub fn Light.new(take density: Curve<N>) -> Light<N> fails Problem {
+  claim succeeds == density.values.all(value => N.zero().never_exceeds(value))
+  claim if succeeds { identical(result.density, density) }
+
   density.check_not_negative()
   Light { density }
 }
@@ -52,6 +55,13 @@ pub fn Light.rebinned(self, bins: Bins) -> Light<N> fails Problem {
 
 // Dims or brightens the light.
 pub fn Light.scaled(self, factor: N) -> Light<N> fails Problem {
+  claim (fails :bad_amount) == not is_amount(factor)
+  claim if succeeds {
+    result.density.bins == @density.bins and every i, value in @density.values {
+      identical(result.density.values[i], value.mul(factor))
+    }
+  }
+
   if not is_amount(factor) { fail :bad_amount }
   Light { density: @density.map(value => value.mul(factor)) }
 }

@@ -20,6 +20,9 @@ pub Observer is Equal
 
 // Takes a sensitivity curve for each channel. They needn't share their bins or their range.
 pub fn Observer.new(take channels: List<Curve<N>>) -> Observer<N> fails Problem {
+  claim fails == channels.is_empty()
+  claim if succeeds { identical(result.channels, channels) }
+
   if channels.is_empty() { fail :no_channels }
 
   var span = channels[0].range()

@@ -12,6 +12,9 @@ pub type Surface<N: Sample = F64> { pub readonly reflectance: Curve<N> }
 pub Surface is Equal
 
 pub fn Surface.new(take reflectance: Curve<N>) -> Surface<N> fails Problem {
+  claim succeeds == reflectance.is_passive()
+  claim if succeeds { identical(result.reflectance, reflectance) }
+
   reflectance.check_shares()
   Surface { reflectance }
 }
