@@ -5,6 +5,7 @@ test "even bins end exactly where they're asked to" {
 
 test "bins around samples don't reach past what was measured" {
   expect Bins.around([400, 410, 450]).edges == [400.0, 405.0, 430.0, 450.0]
+  expect Bins.around([1e308, 1.5e308]).edges == [1e308, 1.25e308, 1.5e308]
 }
 
 test "wavelengths have to be finite, rising and not negative" {
@@ -12,6 +13,8 @@ test "wavelengths have to be finite, rising and not negative" {
   expect Bins.around([]) fails :no_bins
   expect Bins.even(400, 700, each(0, -1)) fails :no_bins
   expect Bins([400, each(-1.0, F64.nan(), F64.infinity())]) fails :bad_wavelength(_)
+  expect Bins.even(each(-0.001, F64.nan()), 700, 3) fails :bad_wavelength(_)
+  expect Bins.even(700, 400, 3) fails :out_of_order(wavelength) and wavelength == 400
   expect Bins([400, 500, 500]) fails :out_of_order(_)
   expect Bins.around([400, 600, 590, 700]) fails :out_of_order(_)
   expect Range(700, 400) fails :out_of_order(_)

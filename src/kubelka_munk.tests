@@ -38,6 +38,20 @@ test "a thick coat hides its ground" {
     .is_near(opaque_reflectance(0.3, 2), 1e-15)
 }
 
+test "the unit of thickness doesn't matter" {
+  unit = each(1e-200, 1e-12, 1e12, 1e200)
+  (k, s, thickness) = (each(0.0, 0.3), each(0.0, 2.0), 0.7)
+  expect coat_reflectance(k * unit, s * unit, thickness / unit, 0.4)
+    .is_near(coat_reflectance(k, s, thickness, 0.4), 1e-15)
+  expect opaque_reflectance(k * unit, s * unit).is_near(opaque_reflectance(k, s), 1e-15)
+}
+
+test "a very thin coat on black keeps all of its digits" {
+  // These are the first terms of the series for the model's equation, where K and S are 1.
+  x = each(1e-6, 1e-7, 1e-8, 1e-9, 1e-100)
+  expect coat_reflectance(1, 1, x, 0).is_near(x - 2 * x * x + 3 * x * x * x, 1e-14 * x)
+}
+
 fn extreme() -> F64 { each(0.0, -0.0, 5e-324, 1e-150, 1.0, 1e150) }
 
 test "a coat reflects between none and all of the light, at any scale" {
