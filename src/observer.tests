@@ -113,3 +113,29 @@ test "black and white differ by exactly 1, whatever their bins" {
   chalk = Surface(Curve(Bins.even(400, 700, count), List.filled(count, 1.0)))
   expect eye.difference(chalk, Surface(Curve.flat(eye.range(), 0.0)), white(400, 700)) == 1
 }
+
+test "floats give the exact responses and differences to within rounding, in any unit of light" (
+  channel: Sketch,
+  lamp: Sketch,
+  a: Sketch,
+  b: Sketch,
+  extension: Extension,
+) {
+  (exact_eye, exact_light) = (Observer([channel.curve<Fraction>()]), Light(lamp.curve<Fraction>()))
+  (exact_first, exact_second) = (Surface(a.curve<Fraction>()), Surface(b.curve<Fraction>()))
+  response = try exact_eye.surface_response(exact_first, exact_light, extension)[0].to_float()
+  difference =
+    try exact_eye.difference(exact_first, exact_second, exact_light, extension).to_float()
+
+  unit = each(1e-290, 1.0, 1e290)
+  (eye, light) = (Observer([channel.curve<F64>()]), Light(lamp.curve<F64>()).scaled(unit))
+  (first, second) = (Surface(a.curve<F64>()), Surface(b.curve<F64>()))
+  expect (eye.surface_response(first, light, extension)[0] / unit).is_near(
+    response,
+    1e-11 * response,
+  )
+  expect eye.difference(first, second, light, extension).is_near(difference, 1e-11)
+
+  // No light parts a surface from itself, even with no tolerance.
+  expect eye.drifts(first, first, light, [light, Light(b.curve<F64>())], 0, extension).is_empty()
+}
