@@ -18,21 +18,34 @@ pub fn Observer.difference(
     fails :uncovered(_, _) or (fails :overflow and not N.is_exact())
   }
 
-  claim if succeeds {
-    any density: Curve<N> {
-      any gaps: Curve<N> {
-        density.is_fitted(light.density, @span, extension)
-          and is_gap(gaps, first, second, @span, extension)
-          and @is_worst(result, density, gaps)
-      }
-    }
-  }
+  claim if succeeds { @is_difference(result, first, second, light, extension) }
 
   density = light.density.over(@span, extension)
-  gaps = first.reflectance.over(@span, extension)
+  gaps = gaps_between(first, second, @span, extension)
+  worst = @worst_difference(density, gaps)
+  proof is_difference_of(self, worst, first, second, light, extension, density, gaps)
+  worst
+}
+
+fn gaps_between<N: Sample>(
+  first: Surface<N>,
+  second: Surface<N>,
+  range: Range,
+  extension: Extension?,
+) -> Curve<N> fails Problem {
+  claim (fails :uncovered(_, _))
+    == not (first.reflectance.reaches(range, extension)
+      and second.reflectance.reaches(range, extension))
+  claim if fails {
+    fails :uncovered(_, _) or (fails :overflow and not N.is_exact())
+  }
+
+  claim if succeeds {
+    result.range() == range and is_gap(result, first, second, range, extension)
+  }
+
+  first.reflectance.over(range, extension)
     .combine(second.reflectance, extension, (a, b) => a.sub(b))
-  prove is_gap(gaps, first, second, @span, extension)
-  @worst_difference(density, gaps)
 }
 
 fn Observer.worst_difference(self, density: Curve<N>, gaps: Curve<N>) -> N fails Problem {
@@ -69,10 +82,10 @@ fn Observer.worst_difference(self, density: Curve<N>, gaps: Curve<N>) -> N fails
 // Returns the gap that one channel sees, as a share of the widest that it could.
 fn channel_difference<N: Sample>(channel: Curve<N>, density: Curve<N>, gaps: Curve<N>) -> N
     fails Problem {
-  claim if density.reaches(channel.range(), none)
-      and gaps.reaches(channel.range(), none)
-      and fails {
-    fails :overflow and not N.is_exact()
+  claim if fails :overflow {
+    not N.is_exact()
+  } else if density.range().covers(channel.range()) and gaps.range().covers(channel.range()) {
+    succeeds
   }
 
   claim if succeeds { result.never_exceeds(result) }
@@ -102,6 +115,26 @@ spec fn Observer.needs_a_guess(
 ) -> Bool {
   extension is none
     and not (@is_inside(first.range()) and @is_inside(second.range()) and @is_inside(light.range()))
+}
+
+// Whether `worst` is the worst channel's difference, once each curve is extended as the caller
+// said.
+spec fn Observer.is_difference(
+  self,
+  worst: N,
+  first: Surface<N>,
+  second: Surface<N>,
+  light: Light<N>,
+  extension: Extension?,
+) -> Bool {
+  opaque
+  any density: Curve<N> {
+    any gaps: Curve<N> {
+      density.is_fitted(light.density, @span, extension)
+        and is_gap(gaps, first, second, @span, extension)
+        and @is_worst(worst, density, gaps)
+    }
+  }
 }
 
 // Whether `gaps` is the first surface less the second, all across a range.
@@ -158,4 +191,23 @@ spec fn is_magnitude<N: Sample>(sizes: Curve<N>, curve: Curve<N>) -> Bool {
       identical(sizes.level(wavelength, none), magnitude(curve.level(wavelength, none)))
     }
   }
+}
+
+// Names the two curves that `is_difference` asks for.
+proof fn is_difference_of<N: Sample>(
+  eye: Observer<N>,
+  worst: N,
+  first: Surface<N>,
+  second: Surface<N>,
+  light: Light<N>,
+  extension: Extension?,
+  density: Curve<N>,
+  gaps: Curve<N>,
+) {
+  require density.is_fitted(light.density, eye.span, extension)
+  require is_gap(gaps, first, second, eye.span, extension), eye.is_worst(worst, density, gaps)
+
+  claim eye.is_difference(worst, first, second, light, extension)
+
+  unfold eye.is_difference(worst, first, second, light, extension)
 }

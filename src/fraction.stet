@@ -126,6 +126,7 @@ pub fn Fraction.is_zero(self) -> Bool { @numerator.is_zero() }
 
 pub fn Fraction.is_at_most(self, other: Fraction) -> Bool {
   claim result == (@top() * other.bottom() <= other.top() * @bottom())
+  claim if @exact() == other.exact() { result }
 
   @numerator.mul(other.denominator).compare(other.numerator.mul(@denominator)) <= 0
 }

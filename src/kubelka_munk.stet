@@ -25,6 +25,7 @@ pub fn coat_reflectance(absorption: F64, scattering: F64, thickness: F64, ground
     fails Problem {
   require absorption >= 0, scattering >= 0, thickness >= 0, thickness.is_finite(), 0 <= ground <= 1
 
+  claim succeeds or fails :overflow
   tested claim if succeeds { 0 <= result <= 1 }
 
   strength = finite(absorption + 2 * scattering)

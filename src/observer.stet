@@ -123,6 +123,7 @@ spec fn is_response<N: Sample>(
   }
 }
 
+// Names the curve that `is_response` asks for.
 proof fn is_area_of<N: Sample>(
   response: N,
   weighted: Curve<N>,
