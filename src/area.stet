@@ -8,11 +8,7 @@ pub fn Curve.area(self) -> N fails Problem {
   claim if N.is_exact() { succeeds and result.exact() == @exact_area() }
 
   var total = N.zero()
-  for i, value in @values {
-    invariant if N.is_exact() { total.exact() == @area_of_first(i) }
-
-    total = total.add(value.mul(width<N>(@bins.bin(i))))
-  }
+  for i, value in @values { total = total.add(value.mul(width<N>(@bins.bin(i)))) }
 
   finite(total)
 }

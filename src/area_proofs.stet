@@ -39,8 +39,6 @@ proof fn nothing_gathered<N: Sample>(
     zero_laws(curve.area_below(bins.edges[k]))
     zero_laws(decimal(bins.edges[k]))
   }
-
-  unfold curve.is_gathered(bins, areas, widths, start)
 }
 
 // `before` and `after` are the areas and the widths.
@@ -69,7 +67,6 @@ proof fn piece_gathered<N: Sample>(
 
   claim curve.is_gathered(bins, after.0, after.1, to)
 
-  unfold curve.is_gathered(bins, before.0, before.1, from)
   area_grows(
     curve,
     piece.other,
@@ -77,13 +74,9 @@ proof fn piece_gathered<N: Sample>(
     nearest_in(bins, own, from),
     nearest_in(bins, own, to),
   )
-  equal_floats(from, nearest_in(bins, own, from))
-  equal_floats(to, nearest_in(bins, own, to))
   prove every k in 0..bins.count() {
     k == own or identical(nearest_in(bins, k, from), nearest_in(bins, k, to))
   }
-
-  unfold curve.is_gathered(bins, after.0, after.1, to)
 }
 
 proof fn all_gathered<N: Sample>(
@@ -104,11 +97,6 @@ proof fn all_gathered<N: Sample>(
   claim curve.exact_area() == source.exact_area() by {
     shares_add_up(curve, source, curve.values.size)
   }
-
-  unfold source.is_gathered(curve.bins, areas, widths, end)
-  prove every k in 0..curve.values.size {
-    identical(nearest_in(curve.bins, k, end), curve.bins.edges[k + 1])
-  }
 }
 
 // A bin's top edge belongs to the next bin, but gives the same area either way.
@@ -126,9 +114,6 @@ proof fn area_in_bin<N: Sample>(curve: Curve<N>, index: Int, wavelength: F64) {
     zero_laws(decimal(wavelength))
     zero_laws(curve.values[index + 1].exact())
     zero_laws(curve.area_of_first(index + 1))
-    unfold curve.area_of_first(index + 1)
-  } else {
-    prove curve.bins.find(wavelength) == index
   }
 }
 
@@ -148,6 +133,8 @@ proof fn area_grows<N: Sample>(curve: Curve<N>, index: Int, start: F64, from: F6
   gaps_add_up(decimal(edge), decimal(from), decimal(to))
   times_distributes(value, distance(edge, from), distance(from, to))
   plus_regroups(curve.area_of_first(index), value.times(distance(edge, from)), added)
+
+  // The curve is level from `from` to `to`, so that stretch adds its value times its width.
   prove curve.area_below(to) == curve.area_below(from).plus(added)
   minus_undoes_plus(curve.area_below(from), added)
   gaps_add_up(curve.area_below(start), curve.area_below(from), curve.area_below(to))
@@ -175,8 +162,5 @@ proof fn shares_add_up<N: Sample>(curve: Curve<N>, source: Curve<N>, count: Int)
     minus_undoes_plus(source.area_below(curve.bins.edges[count - 1]), source.area_below(end))
   }
 
-  if count == curve.values.size {
-    area_in_bin(source, source.values.size - 1, end)
-    equal_floats(end, source.bins.edges[source.values.size])
-  }
+  if count == curve.values.size { area_in_bin(source, source.values.size - 1, end) }
 }

@@ -22,9 +22,7 @@ pub fn Observer.difference(
 
   density = light.density.over(@span, extension)
   gaps = gaps_between(first, second, @span, extension)
-  worst = @worst_difference(density, gaps)
-  proof is_difference_of(self, worst, first, second, light, extension, density, gaps)
-  worst
+  @worst_difference(density, gaps)
 }
 
 fn gaps_between<N: Sample>(
@@ -66,8 +64,6 @@ fn Observer.worst_difference(self, density: Curve<N>, gaps: Curve<N>) -> N fails
     invariant identical(worst, N.zero()) or any k in 0..i {
       channel_difference(@channels[k], density, gaps) returns share and identical(share, worst)
     }
-
-    invariant worst.never_exceeds(worst)
 
     share = channel_difference(channel, density, gaps)
     if worst.is_at_most(share) {
@@ -191,23 +187,4 @@ spec fn is_magnitude<N: Sample>(sizes: Curve<N>, curve: Curve<N>) -> Bool {
       identical(sizes.level(wavelength, none), magnitude(curve.level(wavelength, none)))
     }
   }
-}
-
-// Names the two curves that `is_difference` asks for.
-proof fn is_difference_of<N: Sample>(
-  eye: Observer<N>,
-  worst: N,
-  first: Surface<N>,
-  second: Surface<N>,
-  light: Light<N>,
-  extension: Extension?,
-  density: Curve<N>,
-  gaps: Curve<N>,
-) {
-  require density.is_fitted(light.density, eye.span, extension)
-  require is_gap(gaps, first, second, eye.span, extension), eye.is_worst(worst, density, gaps)
-
-  claim eye.is_difference(worst, first, second, light, extension)
-
-  unfold eye.is_difference(worst, first, second, light, extension)
 }

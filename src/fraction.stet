@@ -53,15 +53,12 @@ fn without(number: Integer, factor: Integer) -> Integer {
 
 // Returns the decimal that `number` prints as, so 0.1 gives 1/10. It's none for NaN or an infinity.
 pub fn Fraction.from_float(number: F64) -> Fraction? {
-  claim if result is some(fraction) { fraction.exact() == decimal(number) } by {
-    unfold decimal(number)
-  }
+  claim if result is some(fraction) { fraction.exact() == decimal(number) }
 
   (digits, exponent) = try number.decimal_digits()
   prove if number == 0 { digits == 0 and exponent == 0 }
   power = Integer.from_int(10).pow(exponent.abs())
   if exponent < 0 {
-    prove decimal(number) == ratio(digits, power.value()) by { unfold decimal(number) }
     Fraction.from_integers(Integer.from_int(digits), power)
   } else {
     Fraction { numerator: power.mul_int(digits), denominator: Integer.from_int(1) }

@@ -46,8 +46,8 @@ pub fn Observer.response(self, light: Light<N>, extension: Extension? = none) ->
   seen = light.over(@span, extension)
   var responses = List<N>()
   for i, channel in @channels {
-    invariant responses.size == i
-    invariant every k in 0..i {
+    // Each channel so far has its response.
+    invariant responses.size == i and every k in 0..i {
       is_response(responses[k], @channels[k], light.density, extension)
     }
 
@@ -134,6 +134,4 @@ proof fn is_area_of<N: Sample>(
   require weighted.is_product(channel, density, extension), weighted.has_area(response)
 
   claim is_response(response, channel, density, extension)
-
-  unfold is_response(response, channel, density, extension)
 }

@@ -66,7 +66,6 @@ proof fn same_lowest_terms(a: Int, b: Int, c: Int, d: Int) {
   claim lowest_terms(a, b) == lowest_terms(c, d)
 
   if a.floor_mod(b) != 0 { same_lowest_terms(b, a.floor_mod(b), d, c.floor_mod(d)) }
-  unfold lowest_terms(a, b)
   unfold lowest_terms(c, d)
 }
 
@@ -76,15 +75,9 @@ pub proof fn same_ratio(a: Int, b: Int, c: Int, d: Int) {
   claim ratio(a, b) == ratio(c, d)
 
   same_lowest_terms(a, b, c, d)
-  unfold ratio(a, b)
-  unfold ratio(c, d)
 }
 
-proof fn is_its_own_ratio(x: Ratio) {
-  claim x == ratio(x.top, x.bottom)
-
-  unfold ratio(x.top, x.bottom)
-}
+proof fn is_its_own_ratio(x: Ratio) { claim x == ratio(x.top, x.bottom) }
 
 // The school rules for a / b and c / d, which needn't be in lowest terms.
 pub proof fn arithmetic(a: Int, b: Int, c: Int, d: Int) {
@@ -94,17 +87,14 @@ pub proof fn arithmetic(a: Int, b: Int, c: Int, d: Int) {
   spec y = ratio(c, d)
 
   claim x.plus(y) == ratio(a * d + c * b, b * d) by {
-    unfold x.plus(y)
     same_ratio(x.top * y.bottom + y.top * x.bottom, x.bottom * y.bottom, a * d + c * b, b * d)
   }
 
   claim x.minus(y) == ratio(a * d - c * b, b * d) by {
-    unfold x.minus(y)
     same_ratio(x.top * y.bottom - y.top * x.bottom, x.bottom * y.bottom, a * d - c * b, b * d)
   }
 
   claim x.times(y) == ratio(a * c, b * d) by {
-    unfold x.times(y)
     same_ratio(x.top * y.top, x.bottom * y.bottom, a * c, b * d)
   }
 }
@@ -114,11 +104,6 @@ pub proof fn equal_floats(x: F64, y: F64) {
   require x == y
 
   claim decimal(x) == decimal(y)
-
-  prove x == 0 or identical(x, y)
-
-  unfold decimal(x)
-  unfold decimal(y)
 }
 
 pub proof fn zero_laws(x: Ratio) {
@@ -127,7 +112,6 @@ pub proof fn zero_laws(x: Ratio) {
   claim x.times(ratio(0, 1)) == ratio(0, 1)
 
   is_its_own_ratio(x)
-  arithmetic(x.top, x.bottom, x.top, x.bottom)
   arithmetic(x.top, x.bottom, 0, 1)
   same_ratio(0, x.bottom * x.bottom, 0, 1)
   same_ratio(0, x.bottom, 0, 1)
@@ -137,10 +121,6 @@ pub proof fn plus_regroups(x: Ratio, y: Ratio, z: Ratio) {
   claim x.plus(y).plus(z) == x.plus(y.plus(z))
 
   is_its_own_ratio(x)
-  is_its_own_ratio(y)
-  is_its_own_ratio(z)
-  arithmetic(x.top, x.bottom, y.top, y.bottom)
-  arithmetic(y.top, y.bottom, z.top, z.bottom)
   arithmetic(x.top * y.bottom + y.top * x.bottom, x.bottom * y.bottom, z.top, z.bottom)
   arithmetic(x.top, x.bottom, y.top * z.bottom + z.top * y.bottom, y.bottom * z.bottom)
 }
@@ -150,26 +130,16 @@ pub proof fn minus_undoes_plus(x: Ratio, y: Ratio) {
   claim x.plus(y.minus(x)) == y
 
   is_its_own_ratio(x)
-  is_its_own_ratio(y)
-  arithmetic(x.top, x.bottom, y.top, y.bottom)
-  arithmetic(y.top, y.bottom, x.top, x.bottom)
   (sum, gap) = (x.top * y.bottom + y.top * x.bottom, y.top * x.bottom - x.top * y.bottom)
   both = x.bottom * y.bottom
   arithmetic(sum, both, x.top, x.bottom)
   arithmetic(x.top, x.bottom, gap, both)
   same_ratio(sum * x.bottom - x.top * both, both * x.bottom, y.top, y.bottom)
-  same_ratio(x.top * both + gap * x.bottom, x.bottom * both, y.top, y.bottom)
 }
 
 pub proof fn gaps_add_up(x: Ratio, y: Ratio, z: Ratio) {
   claim y.minus(x).plus(z.minus(y)) == z.minus(x)
 
-  is_its_own_ratio(x)
-  is_its_own_ratio(y)
-  is_its_own_ratio(z)
-  arithmetic(y.top, y.bottom, x.top, x.bottom)
-  arithmetic(z.top, z.bottom, y.top, y.bottom)
-  arithmetic(z.top, z.bottom, x.top, x.bottom)
   (a, b) = (y.top * x.bottom - x.top * y.bottom, y.bottom * x.bottom)
   (c, d) = (z.top * y.bottom - y.top * z.bottom, z.bottom * y.bottom)
   arithmetic(a, b, c, d)
@@ -180,11 +150,6 @@ pub proof fn times_distributes(x: Ratio, y: Ratio, z: Ratio) {
   claim x.times(y).plus(x.times(z)) == x.times(y.plus(z))
 
   is_its_own_ratio(x)
-  is_its_own_ratio(y)
-  is_its_own_ratio(z)
-  arithmetic(x.top, x.bottom, y.top, y.bottom)
-  arithmetic(x.top, x.bottom, z.top, z.bottom)
-  arithmetic(y.top, y.bottom, z.top, z.bottom)
   (a, b, c, d) = (x.top * y.top, x.bottom * y.bottom, x.top * z.top, x.bottom * z.bottom)
   (e, f) = (y.top * z.bottom + z.top * y.bottom, y.bottom * z.bottom)
   arithmetic(a, b, c, d)
