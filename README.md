@@ -61,16 +61,34 @@ fn main() {
 Thickness and pigments need roots, so they give floats. `curve.to_floats()` and `Curve<Fraction>.from_floats(curve)` convert. A surface's response in three channels of 80 bins takes about 10 µs with floats, and 400 µs with fractions.
 
 ## How sure it is
-**Proved,** for floats and for fractions, of every call that returns:
-- Light that has passed a filter or left a surface is no brighter than before, at any wavelength.
-- A response is refused as uncovered exactly when a curve falls short of one of the observer's channels and no extension was given.
-- A sum of lights, or a stack of filters, spans both ranges, and has the sum or the product of the two values at every wavelength below the top of that span.
-- `drifts` lists a light exactly when `difference` is above the tolerance there. The difference itself is only tested.
-- The formula for an opaque coat gives a reflectance from 0 to 1.
+**Proved for fractions,** of every call that returns:
+- Rebinning keeps energy exactly, in all and in each new bin. It's refused only if the ranges differ.
+- An area, and so an energy or a response, is exactly the sum of each bin's value times its width.
+- A call that crops, adds, stacks or filters curves, or gives a response or a difference, is refused only if a curve falls short and no extension is given.
 
-**Checked whenever a value is made:** no light or pigment is negative, and every filter and surface is from 0 to 1, including one that was stacked, thickened or rebinned. The first proof relies on that.
+**Proved for floats and fractions,** of every call that returns:
+- Light that has passed a filter or left a surface is no brighter than before, at any wavelength.
+- A response or a difference is refused as uncovered exactly when a curve falls short of one of the observer's channels and no extension was given. `over`, sums, stacks, filtered light and coats are likewise refused exactly when they'd need a guess.
+- `over` keeps a curve's own values, and extends it just as you said. A sum, a stack and filtered or reflected light have the sum or the product of the two values, each extended as you said.
+- A rebinned curve, light, filter or surface is on the new bins.
+- A response is the area under the sensitivity times the light, and times the surface if there is one. A difference is the worst channel's gap as a share of the widest. Both use the extension that you gave.
+- `drifts` lists a light exactly when its difference is above the tolerance, in order and with that difference. It's refused if the pair doesn't match under the first light.
+- A blend weighs each pigment's K and S by its amount. A coat gives its formula the K, S and ground of each wavelength, and the formula for an opaque coat gives a reflectance from 0 to 1.
+- Scaling multiplies each value by the factor, and thickness raises each to the power of the ratio.
+- A light, a filter or a surface is made from a curve exactly when its values are in range.
+
+**Where the proofs stop:**
+- What they say of values leaves out the one wavelength at the very top of a range, which has the last bin's value. The proof that filters add no light covers that too.
+- For floats, they say which operations are done, and not how far rounding or underflow moves the answer. Nor do they say when a call fails with `:overflow`.
+- They don't rule out a panic, and they take Stet's big integers, its `pow` and the digits that a float prints as on trust.
+- They don't cover a `Sample` type of your own.
+
+**Checked whenever a value is made:** no light or pigment is negative, and every filter and surface is from 0 to 1, including one that was stacked, thickened, rebinned or coated. The proof that filters add no light relies on that. Reducing a fraction checks that it divided evenly.
 
 **Only tested,** on examples and generated curves:
-- Rebinning keeps energy: exactly for fractions, and to within rounding for floats.
-- The values of responses and differences, against plain sums over wavelength.
-- The values for thickness, blends and coats, against the Beer-Lambert law and the Kubelka-Munk equations.
+- Areas, rebinning, responses and differences of floats are within rounding of the exact ones.
+- The formulas for coats, against the Kubelka-Munk equations, and when a pigment is refused as transparent.
+- A difference is from 0 to 1.
+- Fractions are in lowest terms, which `==` relies on.
+- `Bins.even`, `Bins.around`, `from_samples`, `from_energies`, `from_surface` and converting a curve to or from floats.
+- A call has no extension unless you pass one.
