@@ -50,6 +50,7 @@ test "a very thin coat on black keeps all of its digits" {
   // These are the first terms of the series for the model's equation, where K and S are 1.
   x = each(1e-6, 1e-7, 1e-8, 1e-9, 1e-100)
   expect coat_reflectance(1, 1, x, 0).is_near(x - 2 * x * x + 3 * x * x * x, 1e-14 * x)
+  expect coat_reflectance(1e-300, 1, 1e-170, 0).is_near(1e-170, 1e-184)
 }
 
 fn extreme() -> F64 { each(0.0, -0.0, 5e-324, 1e-150, 1.0, 1e150) }

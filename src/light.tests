@@ -65,3 +65,9 @@ test "light that's too bright for floats is refused" {
   expect glare.plus(glare) fails :overflow
   expect glare.scaled(2) fails :overflow
 }
+
+test "widths that add up to infinity are refused, and don't lose the light" {
+  // The second width rounds up, and then so does the sum.
+  bins = Bins([0, 3 * F64(2).powi(970), F64.max_value()])
+  expect Light(Curve(bins, [1e-10, 1e-10])).rebinned(Bins.single(bins.range())) fails :overflow
+}
