@@ -3,6 +3,10 @@ test "even bins end exactly where they're asked to" {
   expect Bins.even(380.1, 779.9, each(1..50)).range() == Range(380.1, 779.9)
 }
 
+test "even bins of a tenth of a nanometer begin on the tenths" {
+  expect Bins.even(380, 780, 4000).find(508.2) == 1282
+}
+
 test "bins around samples don't reach past what was measured" {
   expect Bins.around([400, 410, 450]).edges == [400.0, 405.0, 430.0, 450.0]
   expect Bins.around([1e308, 1.5e308]).edges == [1e308, 1.25e308, 1.5e308]

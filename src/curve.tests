@@ -22,6 +22,10 @@ test "a table's area is what the trapezoid rule gives" {
   expect curve.area() == 10 * (1.0 + 3.0) / 2 + 40 * (3.0 + 2.0) / 2
 }
 
+test "a table of fractions has exactly the trapezoid rule's area, at decimal wavelengths too" {
+  expect Curve.from_samples([(400.4, Fraction(1)), (400.7, Fraction(3))]).area() == Fraction(3, 5)
+}
+
 test "the area of fractions is exact, even between edges that no float holds" {
   expect Curve.flat(Range(400.1, 400.4), Fraction(1, 3)).area() == Fraction(1, 10)
 }
