@@ -12,6 +12,32 @@ test "bins around samples don't reach past what was measured" {
   expect Bins.around([1e308, 1.5e308]).edges == [1e308, 1.25e308, 1.5e308]
 }
 
+type Places = Int where 0 <= it <= 6
+type Gap = Int where 1 <= it <= 200
+
+// The float that a caller gets by writing this decimal.
+fn written(digits: Int, places: Int) -> F64 { F64.from_decimal(digits, -places) }
+
+test "even bins have the edges that a caller would write" (
+  start: u32,
+  width: Gap,
+  count: Gap,
+  places: Places,
+) {
+  edges = List.filled_by(count + 1, i => written(Int(start) + i * width, places))
+  expect Bins.even(edges[0], edges[count], count).edges == edges
+}
+
+test "bins around samples have the edges that a caller would write" (
+  start: u32,
+  gaps: [Gap; 2],
+  places: Places,
+) {
+  (a, b, c) = (Int(start), Int(start) + gaps[0], Int(start) + gaps[0] + gaps[1])
+  expect Bins.around([a, b, c].map(digits => written(digits, places))).edges
+    == [a + a, a + b, b + c, c + c].map(twice => written(5 * twice, places + 1))
+}
+
 test "wavelengths have to be finite, rising and not negative" {
   expect Bins([400]) fails :no_bins
   expect Bins.around([]) fails :no_bins
