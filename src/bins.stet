@@ -2,6 +2,7 @@
 
 part alignment
 
+import ./fraction { Fraction }
 import ./problem { Problem }
 
 pub type Range { pub readonly low: F64, pub readonly high: F64 }
@@ -57,8 +58,11 @@ pub fn Bins.even(low: F64, high: F64, count: Int) -> Bins fails Problem {
   check_rising([low, high])
   if count < 1 { fail :no_bins }
 
-  width = (high - low) / F64(count)
-  Bins(List.filled_by(count, i => low + width * F64(i)) + [high])
+  start = as_written(low)
+  width = as_written(high).sub(start).div(Fraction(count))
+  Bins(
+    List.filled_by(count, i => nearest_edge(start.add(width.mul(Fraction.from_int(i))))) + [high]
+  )
 }
 
 // Returns a bin for each wavelength that was sampled, which reaches halfway to its neighbors. The
@@ -66,8 +70,19 @@ pub fn Bins.even(low: F64, high: F64, count: Int) -> Bins fails Problem {
 pub fn Bins.around(wavelengths: [F64]) -> Bins fails Problem {
   check_rising(wavelengths)
   last = wavelengths.size - 1
-  middles = List.filled_by(last, i => wavelengths[i] / 2 + wavelengths[i + 1] / 2)
+  halves = wavelengths.map(wavelength => as_written(wavelength).div(Fraction.from_int(2)))
+  middles = List.filled_by(last, i => nearest_edge(halves[i].add(halves[i + 1])))
   Bins([wavelengths[0]] + middles + [wavelengths[last]])
+}
+
+// Edges are worked out from the decimals that the caller wrote, and rounded once. In floats, the
+// edge that's meant to be 508.2 can come out just above it, which puts 508.2 in the wrong bin.
+fn as_written(wavelength: F64) -> Fraction {
+  Fraction.from_float(wavelength) else panic("a wavelength is finite")
+}
+
+fn nearest_edge(wavelength: Fraction) -> F64 {
+  wavelength.to_float() else panic("an edge lies between two finite wavelengths")
 }
 
 fn check_rising(wavelengths: [F64]) fails Problem {
