@@ -139,3 +139,11 @@ test "floats give the exact responses and differences to within rounding, in any
   // No light parts a surface from itself, even with no tolerance.
   expect eye.drifts(first, first, light, [light, Light(b.curve<F64>())], 0, extension).is_empty()
 }
+
+test "a very faint light parts just the pairs that a bright one does" {
+  eye = Observer([Curve.flat(Range(400, 700), 0.001)])
+  (neutral, bluish) = (gray(400, 700), Surface(Curve(Bins([400, 550, 700]), [0.75, 0.25])))
+  blue = Light(Curve(Bins([400, 550, 700]), [each(1.0, 5e-321, 1e-322), 0.0]))
+  expect eye.drifts(neutral, bluish, white(400, 700), [blue], 0.1)
+    == [Drift { light: 0, difference: 0.25 }]
+}
