@@ -67,6 +67,43 @@ test "no curve makes a call panic, or fail for another reason than overflow" (
   expect 0 <= difference <= 1
 }
 
+// A whole number can be halved this often before a float has to round it.
+const most_halvings = 1074
+
+type Halvings = Int where 0 <= it <= 2 * most_halvings
+data Band { sensitivity: i8, density: u8, first: u8, second: u8, eye_halvings: Halvings }
+
+test "a difference is the same however faint the light, or insensitive the eye" (
+  bands: [Band; 3],
+  halvings: Halvings,
+) {
+  // Each band is halved as often in all, but splits that its own way between the eye and the light,
+  // so either can be strong where the other is weak.
+  var sensitivities = List<F64>(), densities = List<F64>()
+  for band in bands {
+    in_eye =
+      Int(band.eye_halvings).clamp(max(0, halvings - most_halvings), min(halvings, most_halvings))
+    sensitivities.push(F64(band.sensitivity).ldexp(-in_eye))
+    densities.push(F64(band.density).ldexp(in_eye - halvings))
+  }
+
+  // Narrow bins can make an area underflow, and wide ones can hide that its values did.
+  bins = Bins.even(0, each(3e-300, 300.0, 3e300), 3)
+  first = Surface(Curve(bins, bands.map(band => F64(band.first) / 255)))
+  second = Surface(Curve(bins, bands.map(band => F64(band.second) / 255)))
+  (eye, light) = (Observer([Curve(bins, sensitivities)]), Light(Curve(bins, densities)))
+
+  var gap = 0, widest = 0
+  for band in bands {
+    weight = Int(band.sensitivity) * band.density
+    gap += weight * (Int(band.first) - band.second)
+    widest += weight.abs() * 255
+  }
+
+  expected = if widest == 0 { 0.0 } else { F64(gap.abs()) / F64(widest) }
+  expect eye.difference(first, second, light).is_near(expected, 1e-14)
+}
+
 test "curves of a hundred thousand bins line up" {
   light = Light(Curve(Bins.even(380, 780, 100_000), List.filled_by(100_000, i => F64(i % 2))))
   rebinned = light.rebinned(Bins.even(380, 780, 77_777))
