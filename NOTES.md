@@ -25,4 +25,4 @@
 - `drifts` is refused if the pair doesn't match under the first light. A difference of exactly the tolerance is a match, and so is any pair in the dark.
 - A pigment can't be made from a surface that reflects nothing in some bin, and has no opaque coat if it neither absorbs nor scatters in one.
 - A float that overflows is a failure, and never an infinite result.
-- A float that underflows is rounded like any other. So a light counts as dark to a channel once its density times the sensitivity is too small for a float, and a difference loses digits below about 1e-308. Fractions have no such limit.
+- A float that underflows is rounded like any other. So a response or an energy can come out as zero. A difference keeps its digits however faint the light is, and a channel is only in the dark if none of the light falls where it's sensitive.

@@ -71,7 +71,7 @@ Thickness and pigments need roots, so they give floats. `curve.to_floats()` and 
 - A response or a difference is refused as uncovered exactly when a curve falls short of one of the observer's channels and no extension was given. `over`, sums, stacks, filtered light and coats are likewise refused exactly when they'd need a guess.
 - `over` keeps a curve's own values, and extends it just as you said. A sum, a stack and filtered or reflected light have the sum or the product of the two values, each extended as you said.
 - A rebinned curve, light, filter or surface is on the new bins.
-- A response is the area under the sensitivity times the light, and times the surface if there is one. A difference is the worst channel's gap as a share of the widest. Both use the extension that you gave.
+- A response is the area under the sensitivity times the light, and times the surface if there is one. A difference is the worst channel's gap as a share of the widest. Both use the extension that you gave. A difference of floats may be worked out in fractions and then rounded.
 - `drifts` lists a light exactly when its difference is above the tolerance, in order and with that difference. It's refused if the pair doesn't match under the first light.
 - A blend weighs each pigment's K and S by its amount. A coat gives its formula the K, S and ground of each wavelength, and the formula for an opaque coat gives a reflectance from 0 to 1.
 - Scaling multiplies each value by the factor, and thickness raises each to the power of the ratio.
@@ -88,7 +88,7 @@ Thickness and pigments need roots, so they give floats. `curve.to_floats()` and 
 **Only tested,** on examples and generated curves:
 - Areas, rebinning, responses and differences of floats are within rounding of the exact ones.
 - The formulas for coats, against the Kubelka-Munk equations, and when a pigment is refused as transparent.
-- A difference is from 0 to 1.
+- A difference is from 0 to 1, and floats switch to the same numbers as fractions whenever the light is too faint for them.
 - Fractions are in lowest terms, which `==` relies on.
 - `Bins.even`, `Bins.around`, `from_samples`, `from_energies`, `from_surface` and converting a curve to or from floats.
 - A call has no extension unless you pass one.

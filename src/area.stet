@@ -57,7 +57,7 @@ internal fn Curve.per_nanometer(self) -> Curve<N> fails Problem {
 
 // The ends are converted before they're subtracted, so that for fractions the widths of a range's
 // pieces add up to exactly its own.
-fn width<N: Sample>(range: Range) -> N {
+internal fn width<N: Sample>(range: Range) -> N {
   claim if N.is_exact() { result.exact() == distance(range.low, range.high) }
 
   exactly<N>(range.high).sub(exactly<N>(range.low))

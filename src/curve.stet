@@ -4,6 +4,7 @@
 part area, area_proofs
 
 import ./bins { Alignment, Bins, Piece, Range }
+import ./fraction { Fraction }
 import ./problem { Problem }
 import ./ratio {
   Ratio, decimal, equal_floats, gaps_add_up, minus_undoes_plus, plus_regroups, ratio,
@@ -189,6 +190,16 @@ pub fn Curve.to_floats(self) -> Curve<F64> fails Problem {
 // Reads each value as the decimal that it prints as, so 0.1 becomes exactly 1/10.
 pub fn Curve.from_floats(curve: Curve<F64>) -> Curve<N> {
   Curve { bins: curve.bins, values: curve.values.map(value => exactly<N>(value)) }
+}
+
+// Returns a curve of floats as the very numbers that they hold.
+internal fn Curve.unrounded(self) -> Curve<Fraction> {
+  values = @values.map(value => {
+    number = value.to_float() else panic("values are finite")
+    Fraction.from_binary(number) else panic("values are finite")
+  })
+
+  Curve { bins: @bins, values }
 }
 
 // The value just above a wavelength, once the curve has been extended.

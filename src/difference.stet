@@ -86,10 +86,27 @@ fn channel_difference<N: Sample>(channel: Curve<N>, density: Curve<N>, gaps: Cur
 
   claim if succeeds { result.never_exceeds(result) }
   claim if succeeds {
-    any weights: Curve<N> {
-      weights.is_product(channel, density, none) and is_weighted_mean(result, weights, gaps)
-    }
+    is_share_seen(result, channel, density, gaps)
+      or (not N.is_exact() and is_rounded_once(result, channel, density, gaps))
   }
+
+  (share, widest) = share_and_widest(channel, density, gaps)
+  if not may_have_underflowed(widest, channel, density) { return share }
+
+  (exact, _) = share_and_widest(channel.unrounded(), density.unrounded(), gaps.unrounded())
+  rounded<N>(exact) else panic("a difference is from 0 to 1")
+}
+
+fn share_and_widest<N: Sample>(channel: Curve<N>, density: Curve<N>, gaps: Curve<N>) -> (N, N)
+    fails Problem {
+  claim if fails :overflow {
+    not N.is_exact()
+  } else if density.range().covers(channel.range()) and gaps.range().covers(channel.range()) {
+    succeeds
+  }
+
+  claim if succeeds { result.0.never_exceeds(result.0) }
+  claim if succeeds { is_share_seen(result.0, channel, density, gaps) }
 
   weights = channel.product(density, none)
 
@@ -97,10 +114,28 @@ fn channel_difference<N: Sample>(channel: Curve<N>, density: Curve<N>, gaps: Cur
   sizes = weights.combine(gaps, none, (weight, _) => magnitude(weight))
   prove is_magnitude(sizes, weights)
   widest = sizes.area()
-  if widest.is_zero() { return N.zero() }
+  if widest.is_zero() { return (N.zero(), widest) }
 
-  magnitude(weights.product(gaps, none).area()).div(widest)
+  (magnitude(weights.product(gaps, none).area()).div(widest), widest)
 }
+
+// Whether the light reaches the channel, but too faintly for floats. What a value loses to
+// underflow is multiplied by its bin's width, so the mean counts as well as the area.
+fn may_have_underflowed<N: Sample>(widest: N, channel: Curve<N>, density: Curve<N>) -> Bool
+    fails Problem {
+  claim if density.range().covers(channel.range()) { succeeds }
+  claim never (fails :overflow)
+  claim if N.is_exact() { succeeds and not result }
+
+  if not widest.is_tiny() and not widest.div(width<N>(channel.range())).is_tiny() { return false }
+  reaching = channel.combine(density, none, (sensitivity, light) => {
+    if sensitivity.is_zero() { N.zero() } else { light }
+  })
+
+  reaching.values.any(light => not light.is_zero())
+}
+
+fn rounded<N: Sample>(exact: Fraction) -> N? { N.from_float(try exact.to_float()) }
 
 spec fn Observer.needs_a_guess(
   self,
@@ -161,6 +196,33 @@ spec fn Observer.is_worst(self, worst: N, density: Curve<N>, gaps: Curve<N>) -> 
     and (identical(worst, N.zero()) or any channel in @channels {
       channel_difference(channel, density, gaps) returns share and identical(share, worst)
     })
+}
+
+spec fn is_share_seen<N: Sample>(
+  share: N,
+  channel: Curve<N>,
+  density: Curve<N>,
+  gaps: Curve<N>,
+) -> Bool {
+  any weights: Curve<N> {
+    weights.is_product(channel, density, none) and is_weighted_mean(share, weights, gaps)
+  }
+}
+
+// Whether `share` was worked out in fractions, and then rounded.
+spec fn is_rounded_once<N: Sample>(
+  share: N,
+  channel: Curve<N>,
+  density: Curve<N>,
+  gaps: Curve<N>,
+) -> Bool {
+  share_and_widest<Fraction>(
+    channel.unrounded(),
+    density.unrounded(),
+    gaps.unrounded(),
+  ) returns exact
+    and rounded<N>(exact.0) is some(nearest)
+    and identical(share, nearest)
 }
 
 // Whether `share` is |area of weights times gaps| / area of |weights|, or zero if that has no area.

@@ -65,6 +65,15 @@ pub fn Fraction.from_float(number: F64) -> Fraction? {
   }
 }
 
+// Returns the very number that a float holds. Below 1e-308, that can be far from what it prints as.
+internal fn Fraction.from_binary(number: F64) -> Fraction? {
+  (mantissa, exponent) = number.frexp()
+  Fraction.from_integers(
+    (try Integer.from_float(mantissa.ldexp(53))).shl(max(exponent, 0)),
+    Integer.from_int(1).shl(53 + max(-exponent, 0)),
+  )
+}
+
 // Returns the nearest float, or none if that would be infinite.
 pub fn Fraction.to_float(self) -> F64? { @numerator.divide_to_float(@denominator) }
 

@@ -3,7 +3,8 @@
 part difference, drift
 
 import ./bins { Range }
-import ./curve { Curve, Extension }
+import ./curve { Curve, Extension, width }
+import ./fraction { Fraction }
 import ./light { Light }
 import ./problem { Problem }
 import ./sample { Sample, is_amount, magnitude, order_carries }

@@ -40,6 +40,9 @@ pub trait Sample: Owned + Copy {
 
   is_zero(self) -> Bool uses nothing
 
+  // Whether a sum that came to this may have lost digits because its terms underflowed.
+  is_tiny(self) -> Bool uses nothing { false }
+
   is_finite(self) -> Bool uses nothing
     claim if Self.is_exact() { result }
 
@@ -71,6 +74,7 @@ pub F64 is Sample {
   fn mul(self, other: F64) -> F64 { self * other }
   fn div(self, other: F64) -> F64 { self / other }
   fn is_zero(self) -> Bool { self == 0 }
+  fn is_tiny(self) -> Bool { @abs() < F64.smallest_normal() / F64.epsilon() }
   fn is_finite(self) -> Bool { @is_finite() }
   fn is_at_most(self, other: F64) -> Bool { self <= other }
   spec fn never_exceeds(self, other: F64) -> Bool { self <= other }
