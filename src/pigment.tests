@@ -91,6 +91,14 @@ test "a glaze that doesn't scatter filters the light on its way in and out" {
   }
 }
 
+test "a deep glaze isn't taken for a perfect black" {
+  coated = gray(1, 0).coat_on(Surface(Curve.flat(Range(400, 700), 1.0)), 20)
+  expected = F64(-40).exp()
+  expect Pigment.from_surface(coated)
+    .opaque().reflectance.values[0]
+    .is_near(expected, 1e-13 * expected)
+}
+
 test "a coat needs a thickness, and a pigment that covers the ground" {
   ground = Surface(Curve.flat(Range(400, 800), 0.0))
   expect gray(0, 1).coat_on(ground, each(-1.0, F64.nan(), F64.infinity()), :zero) fails :bad_amount
