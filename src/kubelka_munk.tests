@@ -53,6 +53,29 @@ test "a very thin coat on black keeps all of its digits" {
   expect coat_reflectance(1e-300, 1, 1e-170, 0).is_near(1e-170, 1e-184)
 }
 
+type Exponent = Int where -40 <= it <= 2
+data Scientific { digits: u8, exponent: Exponent }
+
+fn Scientific.value(self) -> F64 { F64.from_decimal(@digits, @exponent) }
+
+// The tolerances here are shares of the answer, so that they still mean something for a dark coat.
+test "a coat keeps its digits however dark it is" (
+  scattering: Scientific,
+  tenths: u8,
+  ground_level: u8,
+) {
+  (s, thickness, ground) = (scattering.value(), F64(tenths) / 10, F64(ground_level) / 255)
+
+  glaze = ground * (-2 * thickness).exp()
+  expect coat_reflectance(1, 0, thickness, ground).is_near(glaze, 1e-13 * glaze)
+
+  hiding = opaque_reflectance(1, s)
+  expect coat_reflectance(1, s, 1000, ground).is_near(hiding, 1e-13 * hiding)
+
+  two_coats = coat_reflectance(1, s, thickness, coat_reflectance(1, s, thickness, ground))
+  expect coat_reflectance(1, s, 2 * thickness, ground).is_near(two_coats, 1e-13 * two_coats)
+}
+
 fn extreme() -> F64 { each(0.0, -0.0, 5e-324, 1e-150, 1.0, 1e150) }
 
 test "a coat reflects between none and all of the light, at any scale" {
