@@ -36,8 +36,13 @@ pub fn coat_reflectance(absorption: F64, scattering: F64, thickness: F64, ground
 
   // tanh(depth) / decay tends to the thickness, and is within rounding of it below this depth.
   reach = if depth < 1e-8 { thickness } else { depth.tanh() / decay }
-  loss = depth.tanh() * (absorption / strength).sqrt()
-  returned = finite(scattering * reach) * (1 - ground) + ground * (1 - loss)
+  most_loss = (absorption / strength).sqrt()
+  loss = depth.tanh() * most_loss
+
+  // This is 1 - loss, whose subtraction would lose every digit for a dark coat.
+  spared =
+    2 / (1 + (2 * depth).exp()) + depth.tanh() * (2 * scattering / strength) / (1 + most_loss)
+  returned = finite(scattering * reach) * (1 - ground) + ground * spared
   kept = (1 - ground) + loss * (1 + ground)
   returned / (returned + kept)
 }
