@@ -111,3 +111,15 @@ test "curves of a hundred thousand bins line up" {
   expect rebinned.energy().is_near(200, 1e-7)
   expect eye.response(rebinned)[0].is_near(100, 1e-7)
 }
+
+// The pixels all differ in width, so the exact response has thousands of digits.
+test "a spectrometer's counts give an exact response in good time" {
+  pixels = 4096
+  bins = Bins(List.filled_by(pixels + 1, i => 379.123 + 0.11 * F64(i) - F64(i * i) / 700_000))
+  counts = Curve(bins, List.filled_by(pixels, i => F64(100 + i % 17)))
+  cone = Curve(Bins.even(380, 780, 4000), List.filled_by(4000, i => F64(i) / 4000))
+  rounded = Observer([cone]).response(Light.from_energies(bins, counts.values))[0]
+  exact = Observer([Curve<Fraction>.from_floats(cone)])
+    .response(Light.from_energies(bins, Curve<Fraction>.from_floats(counts).values))[0]
+  expect (try exact.to_float()).is_near(rounded, 1e-11 * rounded)
+}
