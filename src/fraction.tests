@@ -19,6 +19,38 @@ test "equal values are ==, however they were reached" (a: Int, b: Int, c: Int) {
   expect x.mul(y).div(y) == x
 }
 
+test "every operation gives lowest terms" (a: i8, b: i8, c: i8, d: i8) {
+  if b == 0 or d == 0 { return }
+  (x, y) = (Fraction(a, b), Fraction(c, d))
+  (ad, cb, bd) = (Int(a) * d, Int(c) * b, Int(b) * d)
+  expect x.add(y) == Fraction(ad + cb, bd)
+  expect x.sub(y) == Fraction(ad - cb, bd)
+  expect x.mul(y) == Fraction(Int(a) * c, bd)
+  expect c == 0 or x.div(y) == Fraction(ad, cb)
+}
+
+type Operation = add | sub | mul | div
+
+fn Operation.of(self, x: Fraction, y: Fraction) -> Fraction {
+  match self {
+    :add => x.add(y)
+    :sub => x.sub(y)
+    :mul => x.mul(y)
+    :div => x.div(y)
+  }
+}
+
+// This runs out of time if an operation's cost grows with the square of the long one's digits.
+test "every operation on a long fraction and a short one is quick" {
+  long = Fraction.from_integers(Integer.from_int(3).pow(150_000), Integer.from_int(7).pow(85_000))
+  (operation, is_first) = (each(Operation.all), each(true, false))
+  for i in 1..=1000 {
+    short = Fraction(i, i + 1)
+    result = if is_first { operation.of(long, short) } else { operation.of(short, long) }
+    expect not result.is_zero()
+  }
+}
+
 test "a float is read as the decimal that it prints as" {
   expect Fraction.from_float(0.1) == Fraction(1, 10)
   expect Fraction.from_float(-382.5) == Fraction(-765, 2)
