@@ -77,6 +77,8 @@ internal fn Fraction.from_binary(number: F64) -> Fraction? {
 // Returns the nearest float, or none if that would be infinite.
 pub fn Fraction.to_float(self) -> F64? { @numerator.divide_to_float(@denominator) }
 
+// These four operations cancel before they multiply. A running total can have thousands of digits,
+// and a common factor is much slower to find in two such numbers than in a long and a short one.
 pub fn Fraction.add(self, other: Fraction) -> Fraction {
   claim result.is_ratio(
     @top() * other.bottom() + other.top() * @bottom(),
@@ -84,10 +86,15 @@ pub fn Fraction.add(self, other: Fraction) -> Fraction {
   )
   claim result.exact() == @exact().plus(other.exact()) by {
     arithmetic(@top(), @bottom(), other.top(), other.bottom())
+    same_ratio(
+      result.top(),
+      result.bottom(),
+      @top() * other.bottom() + other.top() * @bottom(),
+      @bottom() * other.bottom(),
+    )
   }
 
-  numerator = @numerator.mul(other.denominator).add(other.numerator.mul(@denominator))
-  Fraction.from_integers(numerator, @denominator.mul(other.denominator))
+  @add_parts(other.numerator, other.denominator)
 }
 
 pub fn Fraction.sub(self, other: Fraction) -> Fraction {
@@ -97,23 +104,50 @@ pub fn Fraction.sub(self, other: Fraction) -> Fraction {
   )
   claim result.exact() == @exact().minus(other.exact()) by {
     arithmetic(@top(), @bottom(), other.top(), other.bottom())
+    same_ratio(
+      result.top(),
+      result.bottom(),
+      @top() * other.bottom() - other.top() * @bottom(),
+      @bottom() * other.bottom(),
+    )
   }
 
-  numerator = @numerator.mul(other.denominator).sub(other.numerator.mul(@denominator))
-  Fraction.from_integers(numerator, @denominator.mul(other.denominator))
+  @add_parts(other.numerator.neg(), other.denominator)
+}
+
+// Adds a fraction that's given as its two parts, in lowest terms.
+fn Fraction.add_parts(self, numerator: Integer, denominator: Integer) -> Fraction {
+  proved require denominator.value() > 0
+
+  claim result.is_ratio(
+    @top() * denominator.value() + numerator.value() * @bottom(),
+    @bottom() * denominator.value(),
+  )
+
+  // Only a factor that the denominators share can cancel.
+  common = @denominator.magnitude.gcd(denominator.magnitude).to_integer()
+  (own, theirs) = (without(@denominator, common), without(denominator, common))
+  sum = Fraction.from_integers(@numerator.mul(theirs).add(numerator.mul(own)), common)
+  Fraction { numerator: sum.numerator, denominator: sum.denominator.mul(theirs).mul(own) }
 }
 
 pub fn Fraction.mul(self, other: Fraction) -> Fraction {
   claim result.is_ratio(@top() * other.top(), @bottom() * other.bottom())
   claim result.exact() == @exact().times(other.exact()) by {
     arithmetic(@top(), @bottom(), other.top(), other.bottom())
+    same_ratio(result.top(), result.bottom(), @top() * other.top(), @bottom() * other.bottom())
   }
 
   claim if @top() >= 0 and other.top() <= other.bottom() {
     result.top() * @bottom() <= @top() * result.bottom()
+  } by {
+    share_is_no_more(result, self, other)
   }
 
-  Fraction.from_integers(@numerator.mul(other.numerator), @denominator.mul(other.denominator))
+  uncanceled_product(
+    Fraction.from_integers(@numerator, other.denominator),
+    Fraction.from_integers(other.numerator, @denominator),
+  )
 }
 
 pub fn Fraction.div(self, other: Fraction) -> Fraction {
@@ -125,7 +159,18 @@ pub fn Fraction.div(self, other: Fraction) -> Fraction {
     same_ratio(result.top() * other.top(), result.bottom() * other.bottom(), @top(), @bottom())
   }
 
-  Fraction.from_integers(@numerator.mul(other.denominator), @denominator.mul(other.numerator))
+  uncanceled_product(
+    Fraction.from_integers(@numerator, other.numerator),
+    Fraction.from_integers(other.denominator, @denominator),
+  )
+}
+
+// This is only in lowest terms if neither numerator shares a factor with the other's denominator.
+fn uncanceled_product(first: Fraction, second: Fraction) -> Fraction {
+  Fraction {
+    numerator: first.numerator.mul(second.numerator),
+    denominator: first.denominator.mul(second.denominator),
+  }
 }
 
 pub fn Fraction.is_zero(self) -> Bool { @numerator.is_zero() }
@@ -144,4 +189,11 @@ internal spec fn Fraction.bottom(self) -> Int { @denominator.value() }
 // Whether this fraction's value is exactly top / bottom.
 spec fn Fraction.is_ratio(self, top: Int, bottom: Int) -> Bool {
   @top() * bottom == top * @bottom()
+}
+
+proof fn share_is_no_more(product: Fraction, amount: Fraction, share: Fraction) {
+  require product.is_ratio(amount.top() * share.top(), amount.bottom() * share.bottom())
+  require amount.top() >= 0, share.top() <= share.bottom()
+
+  claim product.top() * amount.bottom() <= amount.top() * product.bottom()
 }
