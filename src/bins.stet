@@ -47,6 +47,12 @@ pub type Bins { pub readonly edges: List<F64> }
 pub Bins is Equal
 
 pub fn Bins.new(edges: [F64]) -> Bins fails Problem {
+  claim succeeds
+    == (edges.size >= 2
+      and (every edge in edges { 0 <= edge <= F64.max_value() })
+      and every i in 1..edges.size { edges[i - 1] < edges[i] })
+  claim if succeeds { identical(result.edges, edges) }
+
   check_rising(edges)
   Bins { edges }
 }

@@ -24,6 +24,11 @@ pub Curve is Equal
 pub type Extension = zero | nearest
 
 pub fn Curve.new(take bins: Bins, take values: List<N>) -> Curve<N> fails Problem {
+  claim succeeds == (values.size == bins.count() and every value in values { value.is_finite() })
+  claim if succeeds {
+    identical(result.bins, bins) and identical(result.values, values)
+  }
+
   if values.size != bins.count() { fail :wrong_count(bins.count(), values.size) }
   if values.find_where(value => not value.is_finite()) is some(i) { fail :not_finite(bins.bin(i)) }
   Curve { bins, values }
@@ -75,6 +80,13 @@ pub fn Curve.over(self, range: Range, extension: Extension? = none) -> Curve<N> 
 }
 
 internal fn Curve.map(self, operation: pure fn(N) -> N) -> Curve<N> fails Problem {
+  claim if succeeds {
+    result.bins == @bins
+      and every i, value in @values { identical(result.values[i], operation(value)) }
+  } else {
+    fails :overflow and any value in @values { not operation(value).is_finite() }
+  }
+
   Curve.computed(@bins, @values.map(operation))
 }
 
@@ -184,7 +196,12 @@ fn exactly<N: Sample>(number: F64) -> N {
 
 // Rounds each value to the nearest float.
 pub fn Curve.to_floats(self) -> Curve<F64> fails Problem {
-  Curve(@bins, @values.map(value => value.to_float() else fail Problem.overflow))
+  claim if succeeds {
+    result.bins == @bins
+      and every i, value in @values { identical(value.to_float(), some(result.values[i])) }
+  }
+
+  Curve.computed(@bins, @values.map(value => value.to_float() else fail Problem.overflow))
 }
 
 // Reads each value as the decimal that it prints as, so 0.1 becomes exactly 1/10.

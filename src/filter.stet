@@ -71,6 +71,7 @@ pub fn Filter.stacked(self, other: Filter<N>, extension: Extension? = none) -> F
 // absorbance. The result holds floats, since a power of a fraction needn't be a fraction.
 pub fn Filter.at_thickness(self, ratio: F64) -> Filter<F64> fails Problem {
   claim (fails :bad_amount) == not is_amount(ratio)
+  claim succeeds or fails :bad_amount or fails :overflow
   claim if succeeds {
     result.transmittance.bins == @transmittance.bins and every i, value in @transmittance.values {
       value.to_float() is some(share)

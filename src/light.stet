@@ -56,6 +56,7 @@ pub fn Light.rebinned(self, bins: Bins) -> Light<N> fails Problem {
 // Dims or brightens the light.
 pub fn Light.scaled(self, factor: N) -> Light<N> fails Problem {
   claim (fails :bad_amount) == not is_amount(factor)
+  claim succeeds or fails :bad_amount or (fails :overflow and not N.is_exact())
   claim if succeeds {
     result.density.bins == @density.bins and every i, value in @density.values {
       identical(result.density.values[i], value.mul(factor))

@@ -18,6 +18,14 @@ pub Pigment is Equal
 
 // The curves can be on different bins, but have to span the same range.
 pub fn Pigment.new(take absorption: Curve, take scattering: Curve) -> Pigment fails Problem {
+  claim succeeds
+    == (absorption.range() == scattering.range()
+      and (every k in absorption.values { k >= 0 })
+      and every s in scattering.values { s >= 0 })
+  claim if succeeds {
+    identical(result.absorption, absorption) and identical(result.scattering, scattering)
+  }
+
   if scattering.range() != absorption.range() {
     fail :different_range(scattering.range(), absorption.range())
   }
@@ -47,6 +55,11 @@ pub fn Pigment.blend(parts: [(Pigment, F64)], extension: Extension? = none) -> P
   spec whole = parts.sum(((_, amount)) => amount)
 
   claim (fails :bad_amount) == parts.any(((_, amount)) => not is_amount(amount))
+  claim if fails :nothing_to_blend { whole == 0 }
+  claim if fails {
+    fails :bad_amount or fails :nothing_to_blend or fails :uncovered(_, _) or fails :overflow
+  }
+
   claim if fails :uncovered(_, _) { extension is none and not have_one_range(parts) }
   claim if succeeds { extension is not none or have_one_range(parts) }
   claim if succeeds {

@@ -22,6 +22,10 @@ pub trait Sample: Owned + Copy {
 
   sub(self, other: Self) -> Self uses nothing
     claim if Self.is_exact() { result.exact() == @exact().minus(other.exact()) }
+    // Negating a negative number gives an amount.
+    claim if @is_zero() and other.is_finite() and not @never_exceeds(other) {
+      result.is_finite() and @never_exceeds(result)
+    }
 
   mul(self, other: Self) -> Self uses nothing
     claim if Self.is_exact() { result.exact() == @exact().times(other.exact()) }
@@ -39,6 +43,7 @@ pub trait Sample: Owned + Copy {
     claim if @is_finite() and other.is_finite() { result.never_exceeds(result) }  // It isn't NaN.
 
   is_zero(self) -> Bool uses nothing
+    claim result == (@never_exceeds(Self.zero()) and Self.zero().never_exceeds(self))
 
   // Whether a sum that came to this may have lost digits because its terms underflowed.
   is_tiny(self) -> Bool uses nothing { false }
