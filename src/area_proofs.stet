@@ -110,7 +110,6 @@ proof fn area_in_bin<N: Sample>(curve: Curve<N>, index: Int, wavelength: F64) {
   unfold curve.area_below(wavelength)
   if wavelength == curve.bins.edges[index + 1] and index + 1 < curve.values.size {
     prove curve.bins.find(wavelength) == index + 1
-    equal_floats(wavelength, curve.bins.edges[index + 1])
     zero_laws(decimal(wavelength))
     zero_laws(curve.values[index + 1].exact())
     zero_laws(curve.area_of_first(index + 1))

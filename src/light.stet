@@ -155,6 +155,8 @@ proof fn top_is_within<N: Sample>(after: Light<N>, before: Light<N>) {
 
   (own, theirs) = (after.density, before.density)
   inside = max(own.bins.edges[own.values.size - 1], theirs.bins.edges[theirs.values.size - 1])
+
+  // Both curves have their last value there.
   prove identical(own.level(inside, none), own.values[own.values.size - 1])
   prove identical(theirs.level(inside, none), theirs.values[theirs.values.size - 1])
 }

@@ -114,7 +114,6 @@ pub proof fn zero_laws(x: Ratio) {
   is_its_own_ratio(x)
   arithmetic(x.top, x.bottom, 0, 1)
   same_ratio(0, x.bottom * x.bottom, 0, 1)
-  same_ratio(0, x.bottom, 0, 1)
 }
 
 pub proof fn plus_regroups(x: Ratio, y: Ratio, z: Ratio) {
