@@ -47,7 +47,7 @@ A curve is level across each bin. Curves are combined by cutting each at the oth
 A curve is unknown beyond its ends, and a call that needs it there fails with `:uncovered`. To go on, pass an extension as the last argument, as in `eye.response(lamp, :zero)`. `:zero` takes the curve to be zero there, and `:nearest` holds its value at the nearest end. To treat one curve differently from the others, or to crop it, first call `over`, as in `paint.over(eye.range(), :nearest)`.
 
 ## Exact fractions
-A curve holds floats or `Fraction`s. With fractions nothing is rounded, so rebinning keeps energy exactly.
+A curve holds floats or `Fraction`s. With fractions no value is rounded, so rebinning keeps energy exactly. Edges are still floats, and each means the decimal that it prints as.
 
 ```stet
 import color/spectra { Bins, Fraction, Light }
@@ -58,12 +58,13 @@ fn main() {
 }
 ```
 
-Thickness and pigments need roots, so they give floats. `curve.to_floats()` and `Curve<Fraction>.from_floats(curve)` convert. A surface's response in three channels of 80 bins takes about 10 µs with floats, and 400 µs with fractions.
+Thickness and pigments need roots, so they give floats. `curve.to_floats()` and `Curve<Fraction>.from_floats(curve)` convert. A surface's response in three channels of 80 bins takes about 10 µs with floats, and 400 µs with fractions. Exact answers can grow long: a response to 3,600 pixels of uneven width has some 30,000 digits, and takes 0.2 s.
 
 ## How sure it is
 **Proved for fractions,** of every call that returns:
 - Rebinning keeps energy exactly, in all and in each new bin. It's refused only if the ranges differ.
 - An area, and so an energy or a response, is exactly the sum of each bin's value times its width.
+- Scaling a light is refused only for a negative factor.
 - A call that crops, adds, stacks or filters curves, or gives a response or a difference, is refused only if a curve falls short and no extension is given.
 
 **Proved for floats and fractions,** of every call that returns:
@@ -75,11 +76,11 @@ Thickness and pigments need roots, so they give floats. `curve.to_floats()` and 
 - `drifts` lists a light exactly when its difference is above the tolerance, in order and with that difference. It's refused if the pair doesn't match under the first light.
 - A blend weighs each pigment's K and S by its amount. A coat gives its formula the K, S and ground of each wavelength, and the formula for an opaque coat gives a reflectance from 0 to 1.
 - Scaling multiplies each value by the factor, and thickness raises each to the power of the ratio.
-- A light, a filter or a surface is made from a curve exactly when its values are in range.
+- `Bins`, `Curve`, `Light`, `Filter`, `Surface` and `Pigment` accept exactly the edges or values that are in range and fit together, and keep them as they were given.
 
 **Where the proofs stop:**
 - What they say of values leaves out the one wavelength at the very top of a range, which has the last bin's value. The proof that filters add no light covers that too.
-- For floats, they say which operations are done, and not how far rounding or underflow moves the answer. Nor do they say when a call fails with `:overflow`.
+- For floats, they say which of `Sample`'s operations are done, and not what those give or how far rounding or underflow moves the answer. They don't say what an area or a rebinned value of floats is. Nor do they say when a call fails with `:overflow`.
 - They don't rule out a panic, and they take Stet's big integers, its `pow` and the digits that a float prints as on trust.
 - They don't cover a `Sample` type of your own.
 
@@ -87,8 +88,9 @@ Thickness and pigments need roots, so they give floats. `curve.to_floats()` and 
 
 **Only tested,** on examples and generated curves:
 - Areas, rebinning, responses and differences of floats are within rounding of the exact ones.
-- The formulas for coats, against the Kubelka-Munk equations, and when a pigment is refused as transparent.
-- A difference is from 0 to 1, and floats switch to the same numbers as fractions whenever the light is too faint for them.
+- `Sample`'s operations on floats are the ordinary ones, and a valid thickness never overflows a filter.
+- The formulas for coats, against the Kubelka-Munk equations and however dark the coat, and when a pigment is refused as transparent.
+- A difference is from 0 to 1, and doesn't depend on how faint the light is.
 - Fractions are in lowest terms, which `==` relies on.
 - `Bins.even`, `Bins.around`, `from_samples`, `from_energies`, `from_surface` and converting a curve to or from floats.
 - A call has no extension unless you pass one.
