@@ -6,6 +6,7 @@ import ./src/bins
 import ./src/curve
 import ./src/filter
 import ./src/fraction
+import ./src/lab
 import ./src/light
 import ./src/observer
 import ./src/pigment
@@ -26,3 +27,5 @@ pub type Surface<N: Sample = F64> = surface.Surface<N>
 pub type Observer<N: Sample = F64> = observer.Observer<N>
 pub type Drift<N: Sample = F64> = observer.Drift<N>
 pub type Pigment = pigment.Pigment
+pub type Lab = lab.Lab
+pub type Offset = lab.Offset

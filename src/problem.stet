@@ -19,6 +19,7 @@ pub type Problem =
   | nothing_to_blend
   | perfect_black(Range)
   | transparent(Range)
+  | bad_color
 
 Problem is Shown {
   fn text(self) -> Text {
@@ -43,6 +44,7 @@ Problem is Shown {
       :perfect_black(bin) =>
         "the surface reflects nothing from {bin}, so its absorption is infinite"
       :transparent(bin) => "the pigment is clear from {bin}, so no coat of it is opaque"
+      :bad_color => "a color's L*, a* and b* have to be finite, and its L* can't be negative"
     }
   }
 }
