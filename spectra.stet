@@ -29,3 +29,4 @@ pub type Drift<N: Sample = F64> = observer.Drift<N>
 pub type Pigment = pigment.Pigment
 pub type Lab = lab.Lab
 pub type Offset = lab.Offset
+pub type Formula = lab.Formula

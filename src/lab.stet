@@ -1,5 +1,7 @@
 // Colors in CIELAB, and which way one is off from another.
 
+part delta_e
+
 import ./fraction { Fraction }
 import ./problem { Problem }
 import ./sample { finite, is_amount }

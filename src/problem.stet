@@ -20,6 +20,7 @@ pub type Problem =
   | perfect_black(Range)
   | transparent(Range)
   | bad_color
+  | bad_weight
 
 Problem is Shown {
   fn text(self) -> Text {
@@ -45,6 +46,7 @@ Problem is Shown {
         "the surface reflects nothing from {bin}, so its absorption is infinite"
       :transparent(bin) => "the pigment is clear from {bin}, so no coat of it is opaque"
       :bad_color => "a color's L*, a* and b* have to be finite, and its L* can't be negative"
+      :bad_weight => "a weight of CIEDE2000 has to be finite and above zero"
     }
   }
 }
