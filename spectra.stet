@@ -3,6 +3,7 @@
 pub module
 
 import ./src/bins
+import ./src/colorimeter
 import ./src/curve
 import ./src/filter
 import ./src/fraction
@@ -18,6 +19,8 @@ pub type Range = bins.Range
 pub type Bins = bins.Bins
 pub type Fraction = fraction.Fraction
 pub type Problem = problem.Problem
+pub type Channel = problem.Channel
+pub type WhichLight = problem.WhichLight
 pub trait Sample = sample.Sample
 pub type Curve<N: Sample = F64> = curve.Curve<N>
 pub type Extension = curve.Extension
@@ -30,3 +33,5 @@ pub type Pigment = pigment.Pigment
 pub type Lab = lab.Lab
 pub type Offset = lab.Offset
 pub type Formula = lab.Formula
+pub type Colorimeter<N: Sample = F64> = colorimeter.Colorimeter<N>
+pub type Xyz<N: Sample = F64> = colorimeter.Xyz<N>

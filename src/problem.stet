@@ -21,6 +21,13 @@ pub type Problem =
   | transparent(Range)
   | bad_color
   | bad_weight
+  | not_three_channels(Int)
+  | unlit(Channel, WhichLight)
+
+pub type Channel = x | y | z
+
+// Which of a call's lights a problem is with.
+pub type WhichLight = only
 
 Problem is Shown {
   fn text(self) -> Text {
@@ -47,6 +54,15 @@ Problem is Shown {
       :transparent(bin) => "the pigment is clear from {bin}, so no coat of it is opaque"
       :bad_color => "a color's L*, a* and b* have to be finite, and its L* can't be negative"
       :bad_weight => "a weight of CIEDE2000 has to be finite and above zero"
+      :not_three_channels(given) => "XYZ needs an observer of three channels, not {given}"
+      :unlit(channel, light) =>
+        "{describe(light)} doesn't reach the {channel.name.upper_ascii()} channel"
     }
+  }
+}
+
+fn describe(light: WhichLight) -> Text {
+  match light {
+    :only => "the light"
   }
 }

@@ -17,6 +17,10 @@ pub trait Sample: Owned + Copy {
 
   to_float(self) -> F64? uses nothing
 
+  // These two go by way of a float, so a type that holds more digits should have its own.
+  from_fraction(number: Fraction) -> Self? uses nothing { Self.from_float(try number.to_float()) }
+  to_fraction(self) -> Fraction? uses nothing { Fraction.from_binary(try @to_float()) }
+
   add(self, other: Self) -> Self uses nothing
     claim if Self.is_exact() { result.exact() == @exact().plus(other.exact()) }
 
@@ -90,6 +94,8 @@ pub Fraction is Sample {
   fn one() -> Fraction { Fraction.from_int(1) }
   fn from_float(number: F64) -> Fraction? { Fraction.from_float(number) }
   fn to_float(self) -> F64? { @to_float() }
+  fn from_fraction(number: Fraction) -> Fraction? { number }
+  fn to_fraction(self) -> Fraction? { self }
   fn add(self, other: Fraction) -> Fraction { @add(other) }
   fn sub(self, other: Fraction) -> Fraction { @sub(other) }
   fn mul(self, other: Fraction) -> Fraction { @mul(other) }

@@ -1,0 +1,95 @@
+// Measures surfaces as a paint lab does, for an observer whose channels are X, Y and Z.
+
+import ./curve { Curve, Extension, width }
+import ./fraction { Fraction }
+import ./light { Light }
+import ./observer { Observer }
+import ./problem { Channel, Problem, WhichLight }
+import ./sample { Sample }
+import ./surface { Surface }
+
+pub type Colorimeter<N: Sample = F64> { pub readonly observer: Observer<N> }
+  claim @observer.channels.size == 3
+
+pub Colorimeter is Equal
+
+pub data Xyz<N: Sample = F64> { x: N, y: N, z: N }
+
+// The responses to a surface and to a perfect white, under one light. They're fractions even for
+// curves of floats, so that no ratio of them underflows or overflows on the way to an answer.
+data Reading { surface: Xyz<Fraction>, white: Xyz<Fraction> }
+
+// Takes an observer whose channels are X, Y and Z, in that order, and are nowhere negative.
+pub fn Colorimeter.new(take observer: Observer<N>) -> Colorimeter<N> fails Problem {
+  if observer.channels.size != 3 { fail :not_three_channels(observer.channels.size) }
+  for channel in observer.channels { channel.check_not_negative() }
+  Colorimeter { observer }
+}
+
+// Returns a surface's responses under a light, scaled so that a perfect white has Y = 100. Both
+// have to cover the observer's range or be extended to it, and the light has to reach Y.
+pub fn Colorimeter.xyz(
+  self,
+  surface: Surface<N>,
+  light: Light<N>,
+  extension: Extension? = none,
+) -> Xyz<N> fails Problem {
+  Reading { surface: seen, white } = @read(surface, light, extension)
+  if white.y.is_zero() { fail :unlit(:y, :only) }
+  Xyz {
+    x: percent<N>(seen.x, white.y),
+    y: percent<N>(seen.y, white.y),
+    z: percent<N>(seen.z, white.y),
+  }
+}
+
+// Returns the XYZ of a perfect white under a light.
+pub fn Colorimeter.white_point(self, light: Light<N>, extension: Extension? = none) -> Xyz<N>
+    fails Problem {
+  @xyz(Surface(Curve.flat(@observer.range(), N.one())), light, extension)
+}
+
+fn percent<N: Sample>(part: Fraction, whole: Fraction) -> N fails Problem {
+  require not whole.is_zero()
+
+  N.from_fraction(part.div(whole).mul(Fraction.from_int(100))) else fail :overflow
+}
+
+fn Colorimeter.read(self, surface: Surface<N>, light: Light<N>, extension: Extension?) -> Reading
+    fails Problem {
+  seen = @observer.surface_response(surface, light, extension)
+  white = @observer.response(light, extension)
+
+  // White's responses are no smaller, so they're faint only if the surface's are.
+  if not Channel.all.any(
+    channel => is_faint(seen[Int(channel)], @observer.channels[Int(channel)])
+  ) {
+    return Reading { surface: as_fractions(seen), white: as_fractions(white) }
+  }
+
+  exact_observer = Observer(@observer.channels.map(channel => channel.unrounded()))
+  exact_surface = Surface(surface.reflectance.unrounded())
+  exact_light = Light(light.density.unrounded())
+  Reading {
+    surface: as_fractions(exact_observer.surface_response(exact_surface, exact_light, extension)),
+    white: as_fractions(exact_observer.response(exact_light, extension)),
+  }
+}
+
+// Whether underflow may have cost a response some of its digits. What reflected light loses is
+// multiplied by a sensitivity and then by a bin's width, so large ones of those can hide it.
+fn is_faint<N: Sample>(response: N, channel: Curve<N>) -> Bool {
+  var peak = N.one()
+  for value in channel.values {
+    if peak.is_at_most(value) { peak = value }
+  }
+
+  response.is_tiny() or response.div(width<N>(channel.range())).div(peak).is_tiny()
+}
+
+fn as_fractions<N: Sample>(responses: [N]) -> Xyz<Fraction> {
+  require responses.size == 3
+
+  exact = responses.map(response => response.to_fraction() else panic("responses are finite"))
+  Xyz { x: exact[0], y: exact[1], z: exact[2] }
+}
