@@ -2,6 +2,7 @@
 
 import ./curve { Curve, Extension, width }
 import ./fraction { Fraction }
+import ./lab { Lab }
 import ./light { Light }
 import ./observer { Observer }
 import ./problem { Channel, Problem, WhichLight }
@@ -49,10 +50,56 @@ pub fn Colorimeter.white_point(self, light: Light<N>, extension: Extension? = no
   @xyz(Surface(Curve.flat(@observer.range(), N.one())), light, extension)
 }
 
+// Returns a surface's color under a light, against that light's white point. The light has to reach
+// all three channels.
+pub fn Colorimeter.lab(
+  self,
+  surface: Surface<N>,
+  light: Light<N>,
+  extension: Extension? = none,
+) -> Lab fails Problem {
+  color_of(@shares(surface, light, :only, extension))
+}
+
+// Returns a surface's X, Y and Z, each as a share of the white point's.
+fn Colorimeter.shares(
+  self,
+  surface: Surface<N>,
+  light: Light<N>,
+  which: WhichLight,
+  extension: Extension?,
+) -> Xyz<Fraction> fails Problem {
+  Reading { surface: seen, white } = @read(surface, light, extension)
+  if first_zero(white) is some(channel) { fail :unlit(channel, which) }
+
+  // Rounding would leave a gray a trace of chroma, and so a hue that changed with the light.
+  values = surface.reflectance.over(@observer.range(), extension).values
+  if values.all(value => value.is_at_most(values[0]) and values[0].is_at_most(value)) {
+    gray = as_fraction(values[0])
+    return Xyz { x: gray, y: gray, z: gray }
+  }
+
+  Xyz { x: seen.x.div(white.x), y: seen.y.div(white.y), z: seen.z.div(white.z) }
+}
+
+fn first_zero(xyz: Xyz<Fraction>) -> Channel? {
+  if xyz.x.is_zero() { return :x }
+  if xyz.y.is_zero() { return :y }
+  if xyz.z.is_zero() { :z } else { none }
+}
+
+fn color_of(shares: Xyz<Fraction>) -> Lab fails Problem {
+  Lab.from_shares(rounded<F64>(shares.x), rounded<F64>(shares.y), rounded<F64>(shares.z))
+}
+
 fn percent<N: Sample>(part: Fraction, whole: Fraction) -> N fails Problem {
   require not whole.is_zero()
 
-  N.from_fraction(part.div(whole).mul(Fraction.from_int(100))) else fail :overflow
+  rounded<N>(part.div(whole).mul(Fraction.from_int(100)))
+}
+
+fn rounded<N: Sample>(exact: Fraction) -> N fails Problem {
+  N.from_fraction(exact) else fail :overflow
 }
 
 fn Colorimeter.read(self, surface: Surface<N>, light: Light<N>, extension: Extension?) -> Reading
@@ -90,6 +137,9 @@ fn is_faint<N: Sample>(response: N, channel: Curve<N>) -> Bool {
 fn as_fractions<N: Sample>(responses: [N]) -> Xyz<Fraction> {
   require responses.size == 3
 
-  exact = responses.map(response => response.to_fraction() else panic("responses are finite"))
-  Xyz { x: exact[0], y: exact[1], z: exact[2] }
+  Xyz { x: as_fraction(responses[0]), y: as_fraction(responses[1]), z: as_fraction(responses[2]) }
+}
+
+fn as_fraction<N: Sample>(number: N) -> Fraction {
+  number.to_fraction() else panic("values and responses are finite")
 }

@@ -1,4 +1,5 @@
 import ./bins { Bins, Range }
+import ./lab { Formula }
 import ./paint_lab { even, flat, lamp, meter, paint, warm }
 import ./sketches { Sketch, probes }
 
@@ -101,4 +102,103 @@ test "XYZ is refused if a response or the answer overflows" {
 
   lopsided = Colorimeter(Observer([even<F64>([1e200]), even<F64>([1e-200]), even<F64>([1])]))
   expect lopsided.white_point(flat<F64>()) fails :overflow
+}
+
+fn Lab.to_four_places(self) -> (F64, F64, F64) {
+  (@lightness.round_to(4), @a.round_to(4), @b.round_to(4))
+}
+
+test "CIELAB is the same for floats and fractions, however faint or bright the light" {
+  scale = each(1.0, 1e-300, 5e-324, 1e305)
+  far_beyond_floats = (try Fraction.from_float(scale)).mul(try Fraction.from_float(scale))
+  for color in [
+    meter<F64>().lab(paint<F64>([0.1, 0.3, 0.8]), warm<F64>().scaled(scale)),
+    meter<Fraction>()
+      .lab(paint<Fraction>([0.1, 0.3, 0.8]), warm<Fraction>().scaled(far_beyond_floats)),
+  ] {
+    expect color.to_four_places() == (73.8828, 32.4805, 52.7958)
+    expect (color.chroma().round_to(4), color.hue().round_to(4)) == (61.9869, 58.3998)
+  }
+}
+
+test "grays have the CIE's lightness, on both parts of its curve" {
+  (share, lightness) = each((1.0, 100.0), (0.18, 49.4961), (0.005, 4.5165), (0.0, 0.0))
+  expect meter<F64>().lab(paint<F64>([share]), warm<F64>()).to_four_places() == (lightness, 0, 0)
+  expect meter<Fraction>().lab(paint<Fraction>([share]), warm<Fraction>()).to_four_places()
+    == (lightness, 0, 0)
+}
+
+test "a gray is neutral, and equally light under every light" (source: Sketch, coat: Sketch) {
+  (level, bins) = (F64(coat.steps[0].percent) / 100, coat.bins())
+  gray = Surface(Curve(bins, List.filled(bins.count(), level)))
+  light =
+    lamp<F64>(source.steps.map(step => F64(step.percent) + 0.1)).scaled(each(1e-320, 0.7, 1e300))
+  color = meter<F64>().lab(gray, light, :nearest)
+  expect color == meter<F64>().lab(paint<F64>([level]), flat<F64>())
+  expect color.chroma() == 0 and color.hue() == 0
+}
+
+test "CIELAB needs a light that reaches every channel, however faintly" {
+  measure =
+    Colorimeter(Observer([even<F64>([0.1, 0, 0]), even<F64>([0, 0.1, 0]), even<F64>([0, 0, 0.1])]))
+  (missed, surface) = (each(Channel.all), paint<F64>([0.1, 0.3, 0.8]))
+  var values: List<F64> = [1e300, 1e300, 1e300]
+  values[Int(missed)] = 0
+  expect measure.lab(each(surface, paint<F64>([0.5])), lamp<F64>(values)) fails :unlit(
+    channel, :only,
+  ) and channel == missed
+
+  values[Int(missed)] = 5e-324
+  expect measure.lab(surface, lamp<F64>(values))
+      .delta_e(measure.lab(surface, flat<F64>()), Formula.cie76())
+    < 1e-12
+}
+
+test "a refusal names the channel that the light missed" {
+  expect meter<F64>().lab(paint<F64>([0.1, 0.3, 0.8]), lamp<F64>([0, 0, 1])) fails problem
+    and "{problem}" == "the light doesn't reach the Z channel"
+}
+
+test "a short curve has no CIELAB until it's extended" {
+  (measure, gray, light) = (meter<F64>(), short_gray<F64>(), flat<F64>())
+  expect measure.lab(gray, light) fails :uncovered(_, _)
+  expect measure.lab(gray, light, :zero).to_four_places() == (69.4695, -33.6867, -11.3788)
+  expect measure.lab(gray, light, :nearest).to_four_places() == (76.0693, 0, 0)
+  expect measure.lab(paint<F64>([0.5]), Light(gray.reflectance)) fails :uncovered(_, _)
+}
+
+// The CIE's f, as its standard has it.
+fn cie_f(t: F64) -> F64 {
+  if t > 216.0 / 24389 { t.pow(1.0 / 3) } else { (24389.0 / 27 * t + 16) / 116 }
+}
+
+test "CIELAB follows the CIE's formulas, from sums over every wavelength" (
+  eye: [Sketch; 3],
+  source: Sketch,
+  coat: Sketch,
+  extension: Extension,
+) {
+  // Dimming the surface brings it to the straight part of f.
+  (dimming, wavelengths) = (each(1.0, 0.02), probes(Range(400, 405)))
+  surface = Surface(Curve(coat.bins(), coat.curve<F64>().values.map(value => dimming * value)))
+  light = Light(source.curve<F64>()).scaled(each(1e-300, 1.0, 1e300))
+  measure = Colorimeter(Observer(eye.map(channel => channel.curve<F64>())))
+
+  var f = List<F64>()
+  for i, channel in eye {
+    weights =
+      wavelengths.map(at => (at, channel.percent_at(at, :zero) * source.percent_at(at, extension)))
+    white = weights.sum(((_, weight)) => 100 * weight)
+    if white == 0 {
+      expect measure.lab(surface, light, extension) fails :unlit(missed, :only) and Int(missed) == i
+      return
+    }
+
+    seen = weights.sum(((at, weight)) => weight * coat.percent_at(at, extension))
+    f.push(cie_f(dimming * F64(seen) / F64(white)))
+  }
+
+  color = measure.lab(surface, light, extension)
+  expect color.lightness.is_near(116 * f[1] - 16, 1e-9)
+  expect color.a.is_near(500 * (f[0] - f[1]), 1e-9) and color.b.is_near(200 * (f[1] - f[2]), 1e-9)
 }

@@ -22,6 +22,17 @@ pub fn Lab.new(lightness: F64, a: F64, b: F64) -> Lab fails Problem {
   Lab { lightness, a, b }
 }
 
+// Makes a color from its X, Y and Z, each as a share of the white point's.
+internal fn Lab.from_shares(x: F64, y: F64, z: F64) -> Lab fails Problem {
+  (by_x, by_y, by_z) = (lightness_of(x), lightness_of(y), lightness_of(z))
+  Lab(by_y, 500 * (by_x - by_y) / 116, 200 * (by_y - by_z) / 116)
+}
+
+// This is the CIE's 116 f(t) - 16. Working out f(t) itself would cost a dark color its digits.
+fn lightness_of(share: F64) -> F64 {
+  if share > 216.0 / 24389 { 116 * share.cbrt() - 16 } else { 24389.0 / 27 * share }
+}
+
 pub fn Lab.chroma(self) -> F64 fails Problem { finite(@a.hypot(@b)) }
 
 // Returns the hue in degrees, at least 0 and below 360. With no chroma it's 0.
