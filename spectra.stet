@@ -35,3 +35,4 @@ pub type Offset = lab.Offset
 pub type Formula = lab.Formula
 pub type Colorimeter<N: Sample = F64> = colorimeter.Colorimeter<N>
 pub type Xyz<N: Sample = F64> = colorimeter.Xyz<N>
+pub type ColorDrift = colorimeter.ColorDrift

@@ -1,12 +1,14 @@
 // Measures surfaces as a paint lab does, for an observer whose channels are X, Y and Z.
 
+part metamerism
+
 import ./curve { Curve, Extension, width }
 import ./fraction { Fraction }
-import ./lab { Lab }
+import ./lab { Formula, Lab, Offset }
 import ./light { Light }
 import ./observer { Observer }
 import ./problem { Channel, Problem, WhichLight }
-import ./sample { Sample }
+import ./sample { Sample, is_amount }
 import ./surface { Surface }
 
 pub type Colorimeter<N: Sample = F64> { pub readonly observer: Observer<N> }

@@ -1,5 +1,4 @@
 import ./bins { Bins, Range }
-import ./lab { Formula }
 import ./paint_lab { even, flat, lamp, meter, paint, warm }
 import ./sketches { Sketch, probes }
 

@@ -27,7 +27,7 @@ pub type Problem =
 pub type Channel = x | y | z
 
 // Which of a call's lights a problem is with.
-pub type WhichLight = only
+pub type WhichLight = only | matched_under | listed(Int)
 
 Problem is Shown {
   fn text(self) -> Text {
@@ -64,5 +64,7 @@ Problem is Shown {
 fn describe(light: WhichLight) -> Text {
   match light {
     :only => "the light"
+    :matched_under => "the light that the pair was said to match under"
+    :listed(index) => "light {index}"
   }
 }

@@ -1,0 +1,109 @@
+import ./bins { Bins, Range }
+import ./paint_lab { flat, lamp, meter, paint, warm }
+import ./sketches { Sketch }
+
+fn tube<N: Sample>() -> Light<N> { lamp<N>([1, 1, 5, 1, 1, 1]) }
+fn others<N: Sample>() -> List<Light<N>> { [warm<N>(), tube<N>(), lamp<N>([1, 1, 2, 1, 1, 1])] }
+
+fn dark_gray<N: Sample>() -> Surface<N> { paint<N>([0.04]) }
+fn metamer<N: Sample>() -> Surface<N> { paint<N>([0.04, 0.04, 0.03, 0.05, 0.05, 0.03]) }
+
+fn near_metamer<N: Sample>() -> Surface<N> {
+  paint<N>([0.042, 0.042, 0.0315, 0.0525, 0.0525, 0.0315])
+}
+
+fn gray_drifts<N: Sample>(
+  lights: [Light<N>],
+  formula: Formula,
+  tolerance: F64,
+) -> List<(Int, F64)> {
+  meter<N>()
+    .drifts(dark_gray<N>(), metamer<N>(), flat<N>(), lights, formula, tolerance)
+    .map(drift => (drift.light, drift.delta_e.round_to(4)))
+}
+
+test "ΔE parts a dark pair that an observer's difference passes" {
+  (formula, expected) = each(
+    (Formula.ciede2000(), List<(Int, F64)>() + [(1, 4.0795), (2, 2.3704)]),
+    (Formula.cie76(), List<(Int, F64)>() + [(1, 3.9567)]),
+  )
+  expect gray_drifts(others<F64>(), formula, 2.2) == expected
+  expect gray_drifts(others<F64>().map(light => light.scaled(5e-324)), formula, 2.2) == expected
+  expect gray_drifts(others<Fraction>(), formula, 2.2) == expected
+  expect meter<F64>().observer
+    .drifts(dark_gray<F64>(), metamer<F64>(), flat<F64>(), others<F64>(), 0.01)
+    .is_empty()
+}
+
+test "a ΔE of exactly the tolerance is a match" {
+  (measure, standard, trial, light) = (meter<F64>(), dark_gray<F64>(), metamer<F64>(), tube<F64>())
+  formula = Formula.ciede2000()
+  tie = measure.lab(standard, light).delta_e(measure.lab(trial, light), formula)
+  expect measure.drifts(standard, trial, light, [light], formula, tie).is_empty()
+  expect measure.drifts(standard, trial, light, [], formula, tie.nextafter(0)) fails :no_match
+  expect gray_drifts([light, light], formula, tie.nextafter(0)) == [(0, 4.0795), (1, 4.0795)]
+  expect gray_drifts([warm<Fraction>()], formula, 0).is_empty()
+}
+
+test "drifts are refused for a bad tolerance, or a pair that doesn't match" {
+  (measure, standard, trial) = (meter<F64>(), dark_gray<F64>(), near_metamer<F64>())
+  formula = Formula.ciede2000()
+  expect measure.drifts(standard, trial, flat<F64>(), others<F64>(), formula, 0.4) fails :no_match
+  expect gray_drifts<F64>([], formula, each(-0.1, F64.nan(), F64.infinity())) fails :bad_amount
+
+  // What the pair is off by under the first light isn't taken out.
+  drifts = measure.drifts(standard, trial, flat<F64>(), [tube<F64>()], formula, 0.5)
+  expect drifts.map(drift => drift.delta_e.round_to(4)) == [4.0014]
+}
+
+test "drifts say which light missed which channel" {
+  (red, formula) = (lamp<F64>([0, 0, 1]), Formula.ciede2000())
+  expect gray_drifts([warm<F64>(), red], formula, 2.2) fails problem
+    and problem == :unlit(:z, :listed(1))
+    and "{problem}" == "light 1 doesn't reach the Z channel"
+  expect meter<F64>().drifts(dark_gray<F64>(), metamer<F64>(), red, [], formula, 2.2) fails problem
+    and "{problem}" == "the light that the pair was said to match under doesn't reach the Z channel"
+}
+
+test "drifts extend no curve unless they're told how" {
+  (measure, formula, short) = (meter<F64>(), Formula.cie76(), Curve.flat(Range(400, 600), 0.04))
+  (gray, light) = (dark_gray<F64>(), flat<F64>())
+  expect measure.drifts(Surface(short), gray, light, [], formula, 1) fails :uncovered(_, _)
+  expect measure.drifts(gray, Surface(short), light, [], formula, 1) fails :uncovered(_, _)
+  expect measure.drifts(gray, gray, Light(short), [], formula, 1) fails :uncovered(_, _)
+  expect measure.drifts(gray, gray, light, [Light(short)], formula, 1) fails :uncovered(_, _)
+  expect measure.drifts(gray, Surface(short), light, [], formula, 1, :zero) fails :no_match
+  expect measure.drifts(gray, Surface(short), light, [Light(short)], formula, 0, :nearest)
+    .is_empty()
+}
+
+// The sketches are a few nanometers wide, so this observer's channels overlap among them.
+fn narrow_meter<N: Sample>() -> Colorimeter<N> {
+  bins = Bins([400, 400.7, 401.5, 405])
+  Colorimeter(Observer(meter<N>().observer.channels.map(channel => Curve(bins, channel.values))))
+}
+
+// Returns a light that reaches every channel of that observer, however it's extended.
+fn Sketch.bright<N: Sample>(self) -> Light<N> {
+  Light(@curve<N>()).plus(Light(Curve<N>.from_floats(Curve.flat(Range(400, 400.5), 0.01))), :zero)
+}
+
+test "every light that parts a pair is listed with its own ΔE and offset, and no other" (
+  a: Sketch,
+  b: Sketch,
+  sources: [Sketch; 4],
+  extension: Extension,
+) {
+  (measure, standard, trial) =
+    (narrow_meter<F64>(), Surface(a.curve<F64>()), Surface(b.curve<F64>()))
+  (lights, formula) =
+    (sources.map(source => source.bright<F64>()), each(Formula.cie76(), Formula.ciede2000(2)))
+  all = List.filled_by(lights.size, i => {
+    (wanted, got) =
+      (measure.lab(standard, lights[i], extension), measure.lab(trial, lights[i], extension))
+    ColorDrift { light: i, delta_e: wanted.delta_e(got, formula), offset: got.offset_from(wanted) }
+  })
+
+  expect measure.drifts(standard, trial, lights[0], lights, formula, all[0].delta_e, extension)
+    == all.filter(drift => drift.delta_e > all[0].delta_e)
+}
