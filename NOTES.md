@@ -2,7 +2,7 @@
 
 ## Open questions about the spec
 - **Should a light that's too bright for floats have a color?** Brightening a light mustn't change a color, but overflow follows the rules for responses. So a light whose response overflows is refused with `:overflow`, and any dimmer one gives the same answers. The alternative is to work it out in fractions, as for a very faint light.
-- **When are two hues "exactly opposite"?** A float can't hold most of the decimals that an instrument prints. So hues are opposite if either the floats or the decimals that they print as are, as with a\* and b\* of (0.1, 0.7) and (-0.3, -2.1). The alternative is to go by the floats alone, and then the sign of such a pair's ΔH\* would depend on how they rounded.
+- **When are two hues "exactly opposite"?** ΔH\* and CIEDE2000 jump there, and rounding leaves few such pairs exactly opposite as floats, whether they're an instrument's decimals or two surfaces. So hues within 1e-10° of opposite count as opposite. The alternative is to go by the floats alone, and then dimming a light can flip the sign of ΔH\*. It still can for a color whose chroma is so small, under about a thousandth of its L\*, that rounding moves its hue by more.
 
 ## Rules that must always hold
 1. Rebinning a light keeps its total energy: exactly for fractions, and to within rounding for floats.
@@ -34,6 +34,6 @@
 - XYZ and CIELAB need an observer of exactly three channels, X, Y and Z, with no negative sensitivity.
 - A light that doesn't reach Y has no XYZ, and one that misses any channel has no CIELAB. The refusal names the first of X, Y and Z that was needed and missed. Drifts and the metamerism index also say which light it was.
 - A color from an instrument may have any finite numbers, so long as L\* isn't negative. A chroma, a ΔE or an offset that's too large for a float fails with `:overflow`.
-- A hue is at least 0 and below 360. It's 0 for a color with no chroma, and for one so near 360 that it would round to it.
+- A hue is at least 0 and below 360. It's 0 for a color with no chroma, and for one within 1e-10° of 360.
 - Opposite hues are 180° apart and not more, and their ΔH\* is positive whichever is the standard.
 - The metamerism index is refused if the trial's X, Y or Z is zero under the reference light, and not if it's merely too small for a float. Drifts never use its correction.

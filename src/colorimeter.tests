@@ -201,3 +201,30 @@ test "CIELAB follows the CIE's formulas, from sums over every wavelength" (
   expect color.lightness.is_near(116 * f[1] - 16, 1e-9)
   expect color.a.is_near(500 * (f[0] - f[1]), 1e-9) and color.b.is_near(200 * (f[1] - f[2]), 1e-9)
 }
+
+// CIELAB is linear for very dark paint, so these lie on exactly opposite sides of a gray.
+test "surfaces of opposite hues stay opposite, however the light is dimmed" {
+  (first, second) = each(
+    (paint<F64>([0.003, 0.004, 0.006]), paint<F64>([0.005, 0.004, 0.002])),
+    (paint<F64>([0.004, 0.004, 0.006]), paint<F64>([0.004, 0.004, 0.001])),
+  )
+  (measure, formula) = (meter<F64>(), Formula.ciede2000())
+  expected = measure.lab(first, warm<F64>()).delta_e(measure.lab(second, warm<F64>()), formula)
+  for percentage in 1..100 {
+    light = warm<F64>().scaled(F64(percentage) / 100)
+    (one, two) = (measure.lab(first, light), measure.lab(second, light))
+    expect one.offset_from(two).hue > 0 and two.offset_from(one).hue > 0
+    expect one.delta_e(two, formula).is_near(expected, 1e-12)
+  }
+}
+
+test "a hue of 0 doesn't turn into 360 when the light is dimmed" {
+  // Y and Z see nothing but the gray part of this surface, so b* is 0.
+  measure =
+    Colorimeter(Observer([even<F64>([0, 0, 1]), even<F64>([0.1, 0.7, 0]), even<F64>([1, 0.1, 0])]))
+  for percentage in 1..100 {
+    expect measure.lab(paint<F64>([0.3, 0.3, 0.31]), warm<F64>().scaled(F64(percentage) / 100))
+        .hue()
+      < 1e-12
+  }
+}

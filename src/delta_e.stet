@@ -43,8 +43,8 @@ fn ciede2000_terms(first: Lab, second: Lab, weights: Weights) -> (F64, F64, F64)
   stretch = 1.5 - vividness(mean(first.a.hypot(first.b), second.a.hypot(second.b))) / 2
   (a1, a2) = (stretch * first.a, stretch * second.a)
   (chroma1, chroma2) = (a1.hypot(first.b), a2.hypot(second.b))
-  (turn, mean_hue) = turn_and_mean_hue(first, second, angle(a1, first.b), angle(a2, second.b))
-  mean_chroma = mean(chroma1, chroma2)
+  (hue1, hue2) = (angle(a1, first.b), angle(a2, second.b))
+  (mean_chroma, mean_hue) = (mean(chroma1, chroma2), hue_between(hue1, hue2))
   from_middle = mean(first.lightness, second.lightness) - 50
 
   lightness_scale = 1 + 0.015 * from_middle * (from_middle / from_middle.hypot((20.0).sqrt()))
@@ -53,7 +53,7 @@ fn ciede2000_terms(first: Lab, second: Lab, weights: Weights) -> (F64, F64, F64)
 
   lightness = (second.lightness - first.lightness) / lightness_scale / weights.lightness
   chroma = (chroma2 - chroma1) / chroma_scale / weights.chroma
-  hue = hue_distance(chroma1, chroma2, turn) / hue_scale / weights.hue
+  hue = hue_distance(chroma1, chroma2, shorter_turn(hue1, hue2)) / hue_scale / weights.hue
 
   // This is half of R_T. Its term is folded into the other two by completing the square.
   blueness = (-((mean_hue - 275) / 25).powi(2)).exp()
@@ -61,26 +61,12 @@ fn ciede2000_terms(first: Lab, second: Lab, weights: Weights) -> (F64, F64, F64)
   (lightness, chroma + rotation * hue, hue * (1 - rotation * rotation).sqrt())
 }
 
-// Returns the degrees from the first hue to the second by the shorter way, and the hue that's
-// halfway there. The answer jumps where the way changes, so that's decided from the colors, which
-// aren't rounded. Stretching a* doesn't change it.
-fn turn_and_mean_hue(first: Lab, second: Lab, from: F64, to: F64) -> (F64, F64) {
-  if not passes_zero(first, second) { return (to - from, mean(from, to)) }
-
-  is_sum_below_360 = turns_downward(Lab { ..first, b: -first.b }, second)
-  (
-    to - from + if from < to { -360 } else { 360 },
-    mean(from, to) + if is_sum_below_360 { 180 } else { -180 },
-  )
+// Returns the hue that's halfway between two others, by the shorter way.
+fn hue_between(first: F64, second: F64) -> F64 {
+  middle = mean(first, second)
+  if not passes_zero(first, second) { return middle }
+  if middle < 180 - hue_slack { middle + 180 } else { middle - 180 }
 }
-
-// Whether two hues are more than 180° apart, so that the shorter way between them passes 0.
-fn passes_zero(first: Lab, second: Lab) -> Bool {
-  if first.is_below_180() == second.is_below_180() { return false }
-  if first.is_below_180() { turns_downward(first, second) } else { turns_downward(second, first) }
-}
-
-fn Lab.is_below_180(self) -> Bool { @b > 0 or (@b == 0 and @a >= 0) }
 
 // The root of C^7 / (C^7 + 25^7), which rises from 0 for a gray toward 1.
 fn vividness(chroma: F64) -> F64 { (1 / (1 + (25 / chroma).powi(7))).sqrt() }

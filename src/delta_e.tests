@@ -90,10 +90,12 @@ test "hues that are opposite or mirrored follow the paper, however they round" {
   }
 }
 
-test "a hue just below 360 isn't taken for 0" {
-  distances =
-    [1e-9, 1e-20].map(b => Lab(50, 10, -b).delta_e(Lab(50, -20, 2 * b), Formula.ciede2000()))
-  expect distances[1].is_near(distances[0], 1e-6)
+test "a hue just below 360 is only taken for 0 if it's within rounding" {
+  distances = [1e-9, 1e-10, 1e-20, 0.0].map(
+    b => Lab(50, 10, -b).delta_e(Lab(50, -20, 2 * b), Formula.ciede2000())
+  )
+  expect distances[1].is_near(distances[0], 1e-6) and distances[2].is_near(distances[3], 1e-6)
+  expect not distances[1].is_near(distances[2], 1)
 }
 
 test "ΔE isn't negative, is zero for a color and itself, and is the same either way round" (

@@ -2,9 +2,12 @@
 
 part delta_e
 
-import ./fraction { Fraction }
 import ./problem { Problem }
 import ./sample { finite, is_amount }
+
+// Answers jump where hues are opposite, or where one is 0. Colors that are exactly there seldom are
+// once they've been rounded, so an angle within this many degrees counts as being there.
+const hue_slack = 1e-10
 
 // L*, a* and b*.
 pub type Lab { pub readonly lightness: F64, pub readonly a: F64, pub readonly b: F64 }
@@ -36,51 +39,42 @@ fn lightness_of(share: F64) -> F64 {
 pub fn Lab.chroma(self) -> F64 fails Problem { finite(@a.hypot(@b)) }
 
 // Returns the hue in degrees, at least 0 and below 360. With no chroma it's 0.
-pub fn Lab.hue(self) -> F64 {
-  degrees = angle(@a, @b)
-  if degrees < 360 { degrees } else { 0 }
-}
+pub fn Lab.hue(self) -> F64 { angle(@a, @b) }
 
 // Returns which way this color is off from a standard. ΔH* is positive if the shorter way from the
 // standard's hue to this one's is upward, or if they're opposite.
 pub fn Lab.offset_from(self, standard: Lab) -> Offset fails Problem {
   (own, theirs) = (@chroma(), standard.chroma())
-  across = finite(hue_distance(own, theirs, @hue() - standard.hue()).abs())
+  turn = shorter_turn(standard.hue(), @hue())
+  upward_if_opposite = if turn <= hue_slack - 180 { -turn } else { turn }
   Offset {
     lightness: @lightness - standard.lightness,
     a: finite(@a - standard.a),
     b: finite(@b - standard.b),
     chroma: own - theirs,
-    hue: if turns_downward(standard, self) { -across } else { across },
+    hue: finite(hue_distance(own, theirs, upward_if_opposite)),
   }
 }
 
-// Returns the degrees from the a* axis up to a point. Just below that axis, they round to 360.
+// Returns the degrees from the a* axis up to a point.
 fn angle(a: F64, b: F64) -> F64 {
   if a == 0 and b == 0 { return 0 }
   degrees = b.atan2(a).abs().to_degrees()
-  if b < 0 { 360 - degrees } else { degrees }
+  if b >= 0 { return degrees }
+  if degrees > hue_slack { 360 - degrees } else { 0 }
+}
+
+// Whether two hues are more than 180° apart, so that the shorter way between them passes 0.
+fn passes_zero(from: F64, to: F64) -> Bool { (to - from).abs() > 180 + hue_slack }
+
+// Returns the degrees from one hue to another by the shorter way.
+fn shorter_turn(from: F64, to: F64) -> F64 {
+  if not passes_zero(from, to) { return to - from }
+  if from < to { to - from - 360 } else { to - from + 360 }
 }
 
 // Returns ΔH for two chromas whose hues are some degrees apart.
 fn hue_distance(first: F64, second: F64, degrees: F64) -> F64 {
+  if first == 0 or second == 0 { return 0 }  // The product could be -0, which prints with a sign.
   2 * (degrees / 2).to_radians().sin() * first.sqrt() * second.sqrt()
-}
-
-// Whether the shorter way from one hue to another is downward, which it isn't if they're the same
-// or opposite. This goes by the cross product, since rounded angles can't tell 180° from just over.
-fn turns_downward(from: Lab, to: Lab) -> Bool {
-  (up, down) = (from.a * to.b, from.b * to.a)
-  doubt = 4 * F64.epsilon() * (up.abs() + down.abs()) + F64.smallest_normal()
-  if (up - down).abs() > doubt { return up < down }
-
-  // Hues that are opposite in an instrument's decimals seldom are in the nearest floats.
-  if cross_product(from, to, number => Fraction.from_float(number)).is_zero() { return false }
-  not Fraction(0).is_at_most(cross_product(from, to, number => Fraction.from_binary(number)))
-}
-
-fn cross_product(from: Lab, to: Lab, convert: fn(F64) -> Fraction?) -> Fraction {
-  exact =
-    [from.a, to.b, from.b, to.a].map(number => convert(number) else panic("colors are finite"))
-  exact[0].mul(exact[1]).sub(exact[2].mul(exact[3]))
 }

@@ -39,10 +39,9 @@ test "opposite hues have a positive ΔH*, whichever is the standard" {
 
 test "hues that are all but opposite go the shorter way, at any scale" {
   scale = (1.0).ldexp(each(-1000, 0, 1000))
-  (standard, trial) =
-    (Lab(50, 3 * scale, 4 * scale), Lab(50, -3 * scale, (-4 * scale).nextafter(0)))
-  expect (trial.offset_from(standard).hue / scale).is_near(10, 1e-12)
-  expect (standard.offset_from(trial).hue / scale).is_near(-10, 1e-12)
+  (standard, trial) = (Lab(50, 3 * scale, 4 * scale), Lab(50, -3 * scale, -3.999_999_999_9 * scale))
+  expect (trial.offset_from(standard).hue / scale).is_near(10 - 8e-11, 1e-12)
+  expect (standard.offset_from(trial).hue / scale).is_near(8e-11 - 10, 1e-12)
 }
 
 test "ΔH* is what ΔC* leaves of Δa* and Δb*, with the sign of the turn" (
