@@ -34,6 +34,34 @@ pub fn Colorimeter.drifts(
   drifts
 }
 
+// Returns the pair's ΔE under the test light, once the trial has been corrected for not quite
+// matching under the reference light. Each of its X, Y and Z is multiplied by the standard's over
+// the trial's there, so none of those may be zero for the trial.
+pub fn Colorimeter.metamerism_index(
+  self,
+  standard: Surface<N>,
+  trial: Surface<N>,
+  reference_light: Light<N>,
+  test_light: Light<N>,
+  formula: Formula,
+  extension: Extension? = none,
+) -> F64 fails Problem {
+  // Shares of the white point can stand in for XYZ, since the reference light's white cancels out.
+  wanted = @shares(standard, reference_light, :reference_light, extension)
+  got = @shares(trial, reference_light, :reference_light, extension)
+  target = @shares(standard, test_light, :test_light, extension)
+  seen = @shares(trial, test_light, :test_light, extension)
+  if first_zero(got) is some(channel) { fail :black_trial(channel) }
+
+  corrected = Xyz {
+    x: seen.x.mul(wanted.x.div(got.x)),
+    y: seen.y.mul(wanted.y.div(got.y)),
+    z: seen.z.mul(wanted.z.div(got.z)),
+  }
+
+  color_of(target).delta_e(color_of(corrected), formula)
+}
+
 data Pair { standard: Lab, trial: Lab }
 
 fn Colorimeter.colors(

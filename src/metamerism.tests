@@ -107,3 +107,93 @@ test "every light that parts a pair is listed with its own ΔE and offset, and n
   expect measure.drifts(standard, trial, lights[0], lights, formula, all[0].delta_e, extension)
     == all.filter(drift => drift.delta_e > all[0].delta_e)
 }
+
+fn gray_index<N: Sample>(
+  trial: Surface<N>,
+  reference_light: Light<N>,
+  test_light: Light<N>,
+) -> F64 {
+  meter<N>()
+    .metamerism_index(dark_gray<N>(), trial, reference_light, test_light, Formula.ciede2000())
+}
+
+test "the metamerism index takes out what a pair is off by under the reference light" {
+  (measure, trial) = (meter<F64>(), near_metamer<F64>())
+  apart = [flat<F64>(), tube<F64>()].map(light => {
+    measure.lab(dark_gray<F64>(), light).delta_e(measure.lab(trial, light), Formula.ciede2000())
+  })
+
+  expect apart.map(delta_e => delta_e.round_to(4)) == [0.4699, 4.0014]
+  expect gray_index(trial, flat<F64>(), tube<F64>()).round_to(4) == 4.0795
+  expect gray_index(trial, flat<F64>(), flat<F64>()) == 0
+  expect gray_index(near_metamer<Fraction>(), flat<Fraction>(), tube<Fraction>()).round_to(4)
+    == 4.0795
+  expect gray_index(near_metamer<Fraction>(), flat<Fraction>(), flat<Fraction>()) == 0
+}
+
+test "the index is the same however dark the trial, and however faint or bright either light" {
+  trial = paint<F64>([4.0, 4.0, 3.0, 5.0, 5.0, 3.0].map(value => value * 5e-324))
+  (reference_scale, test_scale) = (each(5e-324, 1.0, 1e305), each(5e-324, 1.0, 1e305))
+  expect gray_index(
+    each(trial, metamer<F64>()),
+    flat<F64>().scaled(reference_scale),
+    tube<F64>().scaled(test_scale),
+  ).round_to(4) == 4.0795
+}
+
+test "the index is refused if the trial has no X, Y or Z to correct" {
+  expect gray_index(paint<F64>([0]), flat<F64>(), tube<F64>()) fails :black_trial(:x)
+  expect gray_index(paint<F64>([0, 0, 1]), flat<F64>(), tube<F64>()) fails problem
+    and "{problem}" == "the trial's Z is zero under the reference light, so it can't be corrected"
+
+  // A black standard needs no division, and nor does a trial that's black under the test light.
+  expect meter<F64>()
+      .metamerism_index(paint<F64>([0]), metamer<F64>(), flat<F64>(), tube<F64>(), Formula.cie76())
+    == 0
+  expect gray_index(paint<F64>([0, 1]), flat<F64>(), lamp<F64>([1, 0])) > 0
+}
+
+test "the index says which light missed a channel, and needs curves that cover the observer" {
+  (trial, red, short) = (metamer<F64>(), lamp<F64>([0, 0, 1]), Curve.flat(Range(400, 600), 0.5))
+  expect gray_index(trial, red, flat<F64>()) fails problem
+    and "{problem}" == "the reference light doesn't reach the Z channel"
+  expect gray_index(trial, flat<F64>(), red) fails problem
+    and "{problem}" == "the test light doesn't reach the Z channel"
+  expect gray_index(Surface(short), flat<F64>(), flat<F64>()) fails :uncovered(_, _)
+  expect gray_index(trial, Light(short), flat<F64>()) fails :uncovered(_, _)
+  expect gray_index(trial, flat<F64>(), Light(short)) fails :uncovered(_, _)
+}
+
+test "an index whose correction is too large for a float is refused" {
+  expect gray_index(paint<F64>([0, 1]), lamp<F64>([1, 5e-324]), flat<F64>()) fails :overflow
+}
+
+test "the index is what a user would work out from XYZ" (
+  a: Sketch,
+  b: Sketch,
+  sources: [Sketch; 2],
+  extension: Extension,
+) {
+  (measure, standard, trial) =
+    (narrow_meter<F64>(), Surface(a.curve<F64>()), Surface(b.curve<F64>()))
+  (shop, home) = (sources[0].bright<F64>(), sources[1].bright<F64>())
+  formula = each(Formula.cie76(), Formula.ciede2000(2))
+  (wanted, got) = (measure.xyz(standard, shop, extension), measure.xyz(trial, shop, extension))
+  if [got.x, got.y, got.z].any(response => response == 0) {
+    expect measure.metamerism_index(
+      standard, trial, shop, home, formula, extension,
+    ) fails :black_trial(_)
+    return
+  }
+
+  (seen, white) = (measure.xyz(trial, home, extension), measure.white_point(home, extension))
+  corrected = Lab.from_shares(
+    seen.x * wanted.x / got.x / white.x,
+    seen.y * wanted.y / got.y / white.y,
+    seen.z * wanted.z / got.z / white.z,
+  )
+
+  // A gray that's worked out by hand has a trace of chroma, and CIEDE2000 takes the root of that.
+  expect measure.metamerism_index(standard, trial, shop, home, formula, extension)
+    .is_near(measure.lab(standard, home, extension).delta_e(corrected, formula), 1e-6)
+}

@@ -23,11 +23,16 @@ pub type Problem =
   | bad_weight
   | not_three_channels(Int)
   | unlit(Channel, WhichLight)
+  | black_trial(Channel)
 
-pub type Channel = x | y | z
+pub table Channel | letter: Str {
+  x               | "X"
+  y               | "Y"
+  z               | "Z"
+}
 
 // Which of a call's lights a problem is with.
-pub type WhichLight = only | matched_under | listed(Int)
+pub type WhichLight = only | matched_under | listed(Int) | reference_light | test_light
 
 Problem is Shown {
   fn text(self) -> Text {
@@ -55,8 +60,9 @@ Problem is Shown {
       :bad_color => "a color's L*, a* and b* have to be finite, and its L* can't be negative"
       :bad_weight => "a weight of CIEDE2000 has to be finite and above zero"
       :not_three_channels(given) => "XYZ needs an observer of three channels, not {given}"
-      :unlit(channel, light) =>
-        "{describe(light)} doesn't reach the {channel.name.upper_ascii()} channel"
+      :unlit(channel, light) => "{describe(light)} doesn't reach the {channel.letter} channel"
+      :black_trial(channel) =>
+        "the trial's {channel.letter} is zero under the reference light, so it can't be corrected"
     }
   }
 }
@@ -66,5 +72,7 @@ fn describe(light: WhichLight) -> Text {
     :only => "the light"
     :matched_under => "the light that the pair was said to match under"
     :listed(index) => "light {index}"
+    :reference_light => "the reference light"
+    :test_light => "the test light"
   }
 }
