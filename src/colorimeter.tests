@@ -223,7 +223,7 @@ test "a hue of 0 doesn't turn into 360 when the light is dimmed" {
   measure =
     Colorimeter(Observer([even<F64>([0, 0, 1]), even<F64>([0.1, 0.7, 0]), even<F64>([1, 0.1, 0])]))
   for percentage in 1..100 {
-    expect measure.lab(paint<F64>([0.3, 0.3, 0.31]), warm<F64>().scaled(F64(percentage) / 100))
+    expect measure.lab(paint<F64>([0.005, 0.005, 0.006]), warm<F64>().scaled(F64(percentage) / 100))
         .hue()
       < 1e-12
   }

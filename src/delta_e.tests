@@ -100,8 +100,9 @@ test "a hue just below 360 is only taken for 0 if it's within rounding" {
 
 test "ΔE isn't negative, is zero for a color and itself, and is the same either way round" (
   first: Lab,
-  second: Lab,
+  drawn: Lab,
 ) {
+  second = each(drawn, Lab(50, F64.max_value(), F64.max_value()))
   formula = either_formula()
   expect first.delta_e(first, formula) == 0
   distance = first.delta_e(second, formula) catch :overflow {

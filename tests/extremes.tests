@@ -1,6 +1,9 @@
 // Curves of any floats at all, and of many bins, as a caller could pass them.
 
-import spectra { Bins, Curve, Filter, Fraction, Light, Observer, Pigment, Range, Surface }
+import spectra {
+  Bins, Colorimeter, Curve, Filter, Formula, Fraction, Lab, Light, Observer, Pigment, Range,
+  Surface,
+}
 
 // Returns none if the floats don't have two wavelengths among them.
 fn bins_from(floats: [F64]) -> Bins? {
@@ -67,6 +70,29 @@ test "no curve makes a call panic, or fail for another reason than overflow" (
   expect 0 <= difference <= 1
 }
 
+test "no curve makes a colorimeter panic, or give a color beyond white" (
+  eye: [Wild; 3],
+  a: Wild,
+  b: Wild,
+) {
+  meter = Colorimeter(Observer(eye.map(channel => channel.amounts())))
+  (light, other) = (Light(a.amounts()), Light(b.amounts()))
+  (standard, trial, formula) = (Surface(a.shares()), Surface(b.shares()), Formula.ciede2000())
+  (xyz, color, drifts, index) = (
+    meter.xyz(trial, light, :nearest),
+    meter.lab(trial, light, :nearest),
+    meter.drifts(trial, trial, light, [other], formula, 0, :nearest),
+    meter.metamerism_index(standard, trial, light, light, formula, :nearest),
+  ) catch problem {
+    expect problem is :overflow | :unlit(_, _) | :black_trial(_)
+    return
+  }
+
+  expect 0 <= xyz.y <= 100 + 1e-12
+  expect color.lightness <= 100 + 1e-12 and 0 <= color.hue() < 360
+  expect drifts.is_empty() and index == 0
+}
+
 // A whole number can be halved this often before a float has to round it.
 const most_halvings = 1074
 
@@ -102,6 +128,44 @@ test "a difference is the same however faint the light, or insensitive the eye" 
 
   expected = if widest == 0 { 0.0 } else { F64(gap.abs()) / F64(widest) }
   expect eye.difference(first, second, light).is_near(expected, 1e-14)
+}
+
+data Stripe { sensitivities: [u8; 3], density: u8, reflectance: u8, eye_halvings: Halvings }
+
+test "a color is the same however faint the light, or insensitive the eye" (
+  stripes: [Stripe; 3],
+  halvings: Halvings,
+) {
+  // As above, each stripe splits the halvings its own way between the eye and the light.
+  in_eye = stripes.map(
+    stripe => Int(stripe.eye_halvings)
+      .clamp(max(0, halvings - most_halvings), min(halvings, most_halvings))
+  )
+  bins = Bins.even(0, each(3e-300, 300.0, 3e300), 3)
+  surface = Surface(Curve(bins, stripes.map(stripe => F64(stripe.reflectance) / 255)))
+
+  var colors = List<Lab>(), luminances = List<F64>()
+  for times in [0, 1] {
+    channels = List.filled_by(
+      3,
+      c => Curve(
+        bins,
+        List.filled_by(3, i => (F64(stripes[i].sensitivities[c]) + 1).ldexp(-times * in_eye[i])),
+      ),
+    )
+    light = Light(
+      Curve(
+        bins,
+        List.filled_by(3, i => (F64(stripes[i].density) + 1).ldexp(times * (in_eye[i] - halvings))),
+      )
+    )
+    meter = Colorimeter(Observer(channels))
+    colors.push(meter.lab(surface, light))
+    luminances.push(meter.xyz(surface, light).y)
+  }
+
+  expect colors[0].delta_e(colors[1], Formula.cie76()) < 1e-11
+  expect luminances[0].is_near(luminances[1], 1e-12)
 }
 
 test "curves of a hundred thousand bins line up" {
