@@ -1,6 +1,8 @@
 // Rules about several calls. Users can't import this file.
 
-import ./spectra { Bins, Extension, Filter, Fraction, Light, Observer, Sample, Surface }
+import ./spectra {
+  Bins, Extension, Filter, Formula, Fraction, Lab, Light, Observer, Sample, Surface,
+}
 
 // The spec's first rule, as a caller would check it.
 pub fn rebinning_keeps_energy(light: Light<Fraction>, bins: Bins) -> Bool {
@@ -37,4 +39,11 @@ fn Scene.use_all(self, extension: Extension?) {
   _ = @eye.response(@light, extension)
   _ = @eye.surface_response(@surface, @light, extension)
   _ = @eye.drifts(@surface, @surface, @light, [@light], N.zero(), extension)
+}
+
+// ΔE is the same either way round, to the last digit.
+pub proof fn delta_e_is_symmetric(first: Lab, second: Lab, formula: Formula) {
+  claim if first.delta_e(second, formula) returns distance {
+    second.delta_e(first, formula) returns back and back == distance
+  }
 }

@@ -14,12 +14,18 @@ pub fn Formula.cie76() -> Formula { Formula { weights: none } }
 
 // CIEDE2000, with the weights kL, kC and kH. A larger weight forgives more.
 pub fn Formula.ciede2000(k_l: F64 = 1, k_c: F64 = 1, k_h: F64 = 1) -> Formula fails Problem {
+  claim succeeds == every weight in [k_l, k_c, k_h] { 0 < weight <= F64.max_value() }
+
   if not [k_l, k_c, k_h].all(weight => weight > 0 and weight.is_finite()) { fail :bad_weight }
   Formula { weights: Weights { lightness: k_l, chroma: k_c, hue: k_h } }
 }
 
 // Returns the ΔE between two colors, which is the same either way round.
 pub fn Lab.delta_e(self, other: Lab, formula: Formula) -> F64 fails Problem {
+  claim if succeeds { result.is_finite() } else { fails :overflow }
+  claim if self == other { succeeds and result == 0 }
+  tested claim if succeeds { result >= 0 }  // The prover can't see into `hypot`.
+
   if self == other { return 0 }
 
   // A pair is always taken in the same order, so that it rounds the same either way round.

@@ -21,6 +21,11 @@ pub data Offset { lightness: F64, a: F64, b: F64, chroma: F64, hue: F64 }
 
 // Makes a color from the numbers that an instrument gave.
 pub fn Lab.new(lightness: F64, a: F64, b: F64) -> Lab fails Problem {
+  claim succeeds == (lightness >= 0 and [lightness, a, b].all(number => number.is_finite()))
+  claim if succeeds {
+    identical((result.lightness, result.a, result.b), (lightness, a, b))
+  }
+
   if not (is_amount(lightness) and a.is_finite() and b.is_finite()) { fail :bad_color }
   Lab { lightness, a, b }
 }
@@ -39,11 +44,24 @@ fn lightness_of(share: F64) -> F64 {
 pub fn Lab.chroma(self) -> F64 fails Problem { finite(@a.hypot(@b)) }
 
 // Returns the hue in degrees, at least 0 and below 360. With no chroma it's 0.
-pub fn Lab.hue(self) -> F64 { angle(@a, @b) }
+pub fn Lab.hue(self) -> F64 {
+  claim if @a == 0 and @b == 0 { result == 0 }
+  tested claim 0 <= result < 360
+
+  angle(@a, @b)
+}
 
 // Returns which way this color is off from a standard. ΔH* is positive if the shorter way from the
 // standard's hue to this one's is upward, or if they're opposite.
 pub fn Lab.offset_from(self, standard: Lab) -> Offset fails Problem {
+  claim if succeeds {
+    result.lightness == @lightness - standard.lightness
+      and result.a == @a - standard.a
+      and result.b == @b - standard.b
+  } else {
+    fails :overflow
+  }
+
   (own, theirs) = (@chroma(), standard.chroma())
   turn = shorter_turn(standard.hue(), @hue())
   upward_if_opposite = if turn <= hue_slack - 180 { -turn } else { turn }
