@@ -1,7 +1,7 @@
 // Rules about several calls. Users can't import this file.
 
 import ./spectra {
-  Bins, Extension, Filter, Formula, Fraction, Lab, Light, Observer, Sample, Surface,
+  Bins, Colorimeter, Extension, Filter, Formula, Fraction, Lab, Light, Observer, Sample, Surface,
 }
 
 // The spec's first rule, as a caller would check it.
@@ -39,6 +39,13 @@ fn Scene.use_all(self, extension: Extension?) {
   _ = @eye.response(@light, extension)
   _ = @eye.surface_response(@surface, @light, extension)
   _ = @eye.drifts(@surface, @surface, @light, [@light], N.zero(), extension)
+
+  meter = Colorimeter(@eye)
+  _ = meter.white_point(@light, extension)
+  _ = meter.xyz(@surface, @light, extension)
+  _ = meter.lab(@surface, @light, extension)
+  _ = meter.drifts(@surface, @surface, @light, [@light], Formula.cie76(), 0, extension)
+  _ = meter.metamerism_index(@surface, @surface, @light, @light, Formula.cie76(), extension)
 }
 
 // ΔE is the same either way round, to the last digit.

@@ -2,12 +2,14 @@
 
 part metamerism
 
+import ./bins { Range }
 import ./curve { Curve, Extension, width }
 import ./fraction { Fraction }
 import ./lab { Formula, Lab, Offset }
 import ./light { Light }
 import ./observer { Observer }
 import ./problem { Channel, Problem, WhichLight }
+import ./ratio { ratio }
 import ./sample { Sample, is_amount }
 import ./surface { Surface }
 
@@ -24,6 +26,13 @@ data Reading { surface: Xyz<Fraction>, white: Xyz<Fraction> }
 
 // Takes an observer whose channels are X, Y and Z, in that order, and are nowhere negative.
 pub fn Colorimeter.new(take observer: Observer<N>) -> Colorimeter<N> fails Problem {
+  claim succeeds
+    == (observer.channels.size == 3 and every channel in observer.channels {
+      every value in channel.values { N.zero().never_exceeds(value) }
+    })
+
+  claim if succeeds { identical(result.observer, observer) }
+
   if observer.channels.size != 3 { fail :not_three_channels(observer.channels.size) }
   for channel in observer.channels { channel.check_not_negative() }
   Colorimeter { observer }
@@ -37,6 +46,20 @@ pub fn Colorimeter.xyz(
   light: Light<N>,
   extension: Extension? = none,
 ) -> Xyz<N> fails Problem {
+  claim (fails :uncovered(_, _)) == @needs_a_guess(surface, light, extension)
+  claim if N.is_exact() and not @needs_a_guess(surface, light, extension) {
+    @observer.surface_response(surface, light, extension) returns seen
+      and @observer.response(light, extension) returns white
+      and if as_fraction(white[1]).is_zero() {
+        fails :unlit(:y, _)
+      } else {
+        succeeds
+          and is_percent(result.x, seen[0], white[1])
+          and is_percent(result.y, seen[1], white[1])
+          and is_percent(result.z, seen[2], white[1])
+      }
+  }
+
   Reading { surface: seen, white } = @read(surface, light, extension)
   if white.y.is_zero() { fail :unlit(:y, :only) }
   Xyz {
@@ -60,6 +83,21 @@ pub fn Colorimeter.lab(
   light: Light<N>,
   extension: Extension? = none,
 ) -> Lab fails Problem {
+  claim (fails :uncovered(_, _)) == @needs_a_guess(surface, light, extension)
+  claim if fails {
+    fails :uncovered(_, _) or fails :unlit(_, _) or fails :overflow
+  }
+
+  // A gray's color is neutral, and depends on nothing but its reflectance.
+  claim every share: N {
+    if succeeds and is_gray(surface, share, @observer.range(), extension) {
+      result.a == 0
+        and result.b == 0
+        and color_of(gray(share)) returns color
+        and identical(result, color)
+    }
+  }
+
   color_of(@shares(surface, light, :only, extension))
 }
 
@@ -71,17 +109,34 @@ fn Colorimeter.shares(
   which: WhichLight,
   extension: Extension?,
 ) -> Xyz<Fraction> fails Problem {
+  claim (fails :uncovered(_, _)) == @needs_a_guess(surface, light, extension)
+  claim if fails {
+    fails :uncovered(_, _) or fails :unlit(_, _) or fails :overflow
+  }
+
+  claim every share: N {
+    if succeeds and is_gray(surface, share, @observer.range(), extension) {
+      identical(result, gray(share))
+    }
+  }
+
   Reading { surface: seen, white } = @read(surface, light, extension)
   if first_zero(white) is some(channel) { fail :unlit(channel, which) }
 
   // Rounding would leave a gray a trace of chroma, and so a hue that changed with the light.
-  values = surface.reflectance.over(@observer.range(), extension).values
+  fitted = surface.reflectance.over(@observer.range(), extension)
+  values = fitted.values
+  prove every i, value in values { identical(value, fitted.level(fitted.bins.edges[i], none)) }
   if values.all(value => value.is_at_most(values[0]) and values[0].is_at_most(value)) {
-    gray = as_fraction(values[0])
-    return Xyz { x: gray, y: gray, z: gray }
+    return gray(values[0])
   }
 
   Xyz { x: seen.x.div(white.x), y: seen.y.div(white.y), z: seen.z.div(white.z) }
+}
+
+fn gray<N: Sample>(reflectance: N) -> Xyz<Fraction> {
+  share = as_fraction(reflectance)
+  Xyz { x: share, y: share, z: share }
 }
 
 fn first_zero(xyz: Xyz<Fraction>) -> Channel? {
@@ -91,13 +146,18 @@ fn first_zero(xyz: Xyz<Fraction>) -> Channel? {
 }
 
 fn color_of(shares: Xyz<Fraction>) -> Lab fails Problem {
+  claim if fails { fails :overflow }
+  claim if succeeds and identical(shares.x, shares.y) and identical(shares.y, shares.z) {
+    result.a == 0 and result.b == 0
+  }
+
   Lab.from_shares(rounded<F64>(shares.x), rounded<F64>(shares.y), rounded<F64>(shares.z))
 }
 
 fn percent<N: Sample>(part: Fraction, whole: Fraction) -> N fails Problem {
   require not whole.is_zero()
 
-  rounded<N>(part.div(whole).mul(Fraction.from_int(100)))
+  rounded<N>(part.mul(Fraction.from_int(100)).div(whole))
 }
 
 fn rounded<N: Sample>(exact: Fraction) -> N fails Problem {
@@ -106,6 +166,17 @@ fn rounded<N: Sample>(exact: Fraction) -> N fails Problem {
 
 fn Colorimeter.read(self, surface: Surface<N>, light: Light<N>, extension: Extension?) -> Reading
     fails Problem {
+  claim (fails :uncovered(_, _)) == @needs_a_guess(surface, light, extension)
+  claim if fails {
+    fails :uncovered(_, _) or (fails :overflow and not N.is_exact())
+  }
+
+  claim if N.is_exact() and succeeds {
+    @observer.surface_response(surface, light, extension) returns seen
+      and @observer.response(light, extension) returns white
+      and identical(result, Reading { surface: as_fractions(seen), white: as_fractions(white) })
+  }
+
   seen = @observer.surface_response(surface, light, extension)
   white = @observer.response(light, extension)
 
@@ -116,6 +187,17 @@ fn Colorimeter.read(self, surface: Surface<N>, light: Light<N>, extension: Exten
     return Reading { surface: as_fractions(seen), white: as_fractions(white) }
   }
 
+  @read_unrounded(surface, light, extension) catch _ {
+    panic("fractions accept the curves that floats did, and can't overflow")
+  }
+}
+
+fn Colorimeter.read_unrounded(
+  self,
+  surface: Surface<N>,
+  light: Light<N>,
+  extension: Extension?,
+) -> Reading fails Problem {
   exact_observer = Observer(@observer.channels.map(channel => channel.unrounded()))
   exact_surface = Surface(surface.reflectance.unrounded())
   exact_light = Light(light.density.unrounded())
@@ -128,6 +210,8 @@ fn Colorimeter.read(self, surface: Surface<N>, light: Light<N>, extension: Exten
 // Whether underflow may have cost a response some of its digits. What reflected light loses is
 // multiplied by a sensitivity and then by a bin's width, so large ones of those can hide it.
 fn is_faint<N: Sample>(response: N, channel: Curve<N>) -> Bool {
+  claim if N.is_exact() { not result }
+
   var peak = N.one()
   for value in channel.values {
     if peak.is_at_most(value) { peak = value }
@@ -144,4 +228,33 @@ fn as_fractions<N: Sample>(responses: [N]) -> Xyz<Fraction> {
 
 fn as_fraction<N: Sample>(number: N) -> Fraction {
   number.to_fraction() else panic("values and responses are finite")
+}
+
+spec fn Colorimeter.needs_a_guess(
+  self,
+  surface: Surface<N>,
+  light: Light<N>,
+  extension: Extension?,
+) -> Bool {
+  extension is none
+    and not (@observer.is_inside(surface.range()) and @observer.is_inside(light.range()))
+}
+
+// Whether `number` is exactly 100 times part / whole.
+spec fn is_percent<N: Sample>(number: N, part: N, whole: N) -> Bool {
+  number.exact().times(whole.exact()) == part.exact().times(ratio(100, 1))
+}
+
+// Whether a surface reflects the same share all across a range, once it's been extended.
+spec fn is_gray<N: Sample>(
+  surface: Surface<N>,
+  share: N,
+  range: Range,
+  extension: Extension?,
+) -> Bool {
+  share.never_exceeds(share) and every wavelength: F64 {
+    if range.low <= wavelength < range.high {
+      identical(surface.reflectance.level(wavelength, extension), share)
+    }
+  }
 }

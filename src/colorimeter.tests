@@ -1,4 +1,4 @@
-import ./bins { Bins, Range }
+import ./bins { Bins }
 import ./paint_lab { even, flat, lamp, meter, paint, warm }
 import ./sketches { Sketch, probes }
 

@@ -31,9 +31,13 @@ pub fn Lab.new(lightness: F64, a: F64, b: F64) -> Lab fails Problem {
 }
 
 // Makes a color from its X, Y and Z, each as a share of the white point's.
-internal fn Lab.from_shares(x: F64, y: F64, z: F64) -> Lab fails Problem {
+internal fn Lab.from_shares(x: F64, y: F64, z: F64) -> Lab {
+  claim if identical(x, y) and identical(y, z) { result.a == 0 and result.b == 0 }
+
   (by_x, by_y, by_z) = (lightness_of(x), lightness_of(y), lightness_of(z))
-  Lab(by_y, 500 * (by_x - by_y) / 116, 200 * (by_y - by_z) / 116)
+  Lab(by_y, 500 * (by_x - by_y) / 116, 200 * (by_y - by_z) / 116) catch _ {
+    panic("shares are finite and not negative")
+  }
 }
 
 // This is the CIE's 116 f(t) - 16. Working out f(t) itself would cost a dark color its digits.

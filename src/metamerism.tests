@@ -1,4 +1,4 @@
-import ./bins { Bins, Range }
+import ./bins { Bins }
 import ./paint_lab { flat, lamp, meter, paint, warm }
 import ./sketches { Sketch }
 

@@ -95,7 +95,7 @@ pub fn Observer.surface_response(
 }
 
 // Whether a range has every wavelength that any channel has a sensitivity for.
-spec fn Observer.is_inside(self, range: Range) -> Bool {
+internal spec fn Observer.is_inside(self, range: Range) -> Bool {
   every channel in @channels {
     range.low <= channel.range().low and channel.range().high <= range.high
   }

@@ -18,8 +18,17 @@ pub trait Sample: Owned + Copy {
   to_float(self) -> F64? uses nothing
 
   // These two go by way of a float, so a type that holds more digits should have its own.
-  from_fraction(number: Fraction) -> Self? uses nothing { Self.from_float(try number.to_float()) }
-  to_fraction(self) -> Fraction? uses nothing { Fraction.from_binary(try @to_float()) }
+  from_fraction(number: Fraction) -> Self? uses nothing {
+    claim if Self.is_exact() { result is some(sample) and sample.exact() == number.exact() }
+
+    Self.from_float(try number.to_float())
+  }
+
+  to_fraction(self) -> Fraction? uses nothing {
+    claim if Self.is_exact() { result is some(number) and number.exact() == @exact() }
+
+    Fraction.from_binary(try @to_float())
+  }
 
   add(self, other: Self) -> Self uses nothing
     claim if Self.is_exact() { result.exact() == @exact().plus(other.exact()) }
@@ -50,7 +59,11 @@ pub trait Sample: Owned + Copy {
     claim result == (@never_exceeds(Self.zero()) and Self.zero().never_exceeds(self))
 
   // Whether a sum that came to this may have lost digits because its terms underflowed.
-  is_tiny(self) -> Bool uses nothing { false }
+  is_tiny(self) -> Bool uses nothing {
+    claim if Self.is_exact() { not result }
+
+    false
+  }
 
   is_finite(self) -> Bool uses nothing
     claim if Self.is_exact() { result }
