@@ -1,5 +1,5 @@
 # spectra
-A Stet package that holds colors as curves over wavelength, so that mixing, layering and relighting follow the physics. You supply curves for lights, filters, surfaces, pigments and an observer, on any bins. It aligns and combines them, returns the observer's responses, and tells which lights make a matching pair drift apart.
+A Stet package that holds colors as curves over wavelength, so that mixing, layering and relighting follow the physics. You supply curves for lights, filters, surfaces, pigments and an observer, on any bins. It aligns and combines them, returns the observer's responses, and tells which lights make a matching pair drift apart. With X, Y and Z curves, it also judges a match in CIELAB and ΔE.
 
 Add it with `stet add DIR color/spectra`, where DIR is this folder.
 
@@ -40,8 +40,62 @@ Each is its own type, so adding a filter to a light doesn't compile.
 | `Surface` | a curve of reflectance, from 0 to 1 | `over`, `rebinned` |
 | `Pigment` | curves of absorption and scattering, `from_surface(surface)` or `blend(parts)` | `opaque` and `coat_on`, which give a Surface by the Kubelka-Munk model |
 | `Observer` | a sensitivity curve for each channel | `response`, `surface_response`, `difference`, `drifts` |
+| `Colorimeter` | an observer whose channels are X, Y and Z | `xyz`, `white_point`, `lab`, `drifts`, `metamerism_index` |
+| `Lab` | `Lab(lightness, a, b)`, or a colorimeter | `chroma`, `hue`, `delta_e`, `offset_from` |
 
 A curve is level across each bin. Curves are combined by cutting each at the other's edges, so a narrow line is never smeared. Bad input fails with a `Problem`, which prints as a message.
+
+## CIELAB and ΔE
+An observer's `difference` works for any channels, but it's a poor guide for dark paint. To judge a match as a paint lab does, make a `Colorimeter` from an observer of exactly three channels: your X, Y and Z curves, in that order and nowhere negative. This is [demo/paint_lab.stet](demo/paint_lab.stet), and what it prints.
+
+```stet
+import color/spectra { Bins, Colorimeter, Curve, Formula, Lab, Light, Observer, Surface }
+
+fn even(values: [F64]) -> Curve { Curve(Bins.even(400, 700, values.size), copy values) }
+
+fn main() {
+  // Stand-ins for the X, Y and Z curves of a standard observer.
+  meter = Colorimeter(Observer([even([0.2, 0.4, 0.4]), even([0.1, 0.7, 0.2]), even([1, 0.1, 0])]))
+  (shop, warm) = (Light(even([1])), Light(even([1, 2, 4])))
+  tube = Light(even([1, 1, 5, 1, 1, 1]))
+
+  orange = Surface(even([0.1, 0.3, 0.8]))
+  Console.print("Y {meter.xyz(orange, warm).y.to_fixed(2)} of {meter.white_point(warm).y}")
+  color = meter.lab(orange, warm)
+  Console.print("L* {color.lightness.to_fixed(2)}, hue {color.hue().to_fixed(2)}")
+  reading = Lab(74, 31, 54)
+  Console.print("ΔE76 {color.delta_e(reading, Formula.cie76()).to_fixed(2)}")
+  Console.print("ΔH* {reading.offset_from(color).hue.to_fixed(2)}")
+
+  (standard, formula) = (Surface(even([0.04])), Formula.ciede2000())
+  trial = Surface(even([0.042, 0.042, 0.0315, 0.0525, 0.0525, 0.0315]))
+  for drift in meter.drifts(standard, trial, shop, [warm, tube], formula, 2.2) {
+    (delta_e, redder) = (drift.delta_e.to_fixed(2), drift.offset.a.to_fixed(2))
+    Console.print("light {drift.light}: ΔE {delta_e}, Δa* {redder}")
+  }
+
+  Console.print("index {meter.metamerism_index(standard, trial, shop, tube, formula).to_fixed(2)}")
+}
+```
+```text
+Y 46.52 of 100
+L* 73.88, hue 58.40
+ΔE76 1.91
+ΔH* 1.89
+light 1: ΔE 4.00, Δa* 2.20
+index 4.08
+```
+
+- **`xyz`** is a surface's responses, scaled so that a perfect white has Y = 100, and **`white_point`** is that white's XYZ. With fractions both are exact. The rest take curves of either kind, and answer in floats.
+- **`lab`** is L\*, a\* and b\* against the light's white point. A hue is in degrees, at least 0 and below 360, and is 0 if there's no chroma. `Lab(lightness, a, b)` takes an instrument's numbers, which have to be finite, with L\* not negative.
+- **`delta_e`** takes `Formula.cie76()` or `Formula.ciede2000(k_l, k_c, k_h)`. Each weight is 1 unless given, as in `ciede2000(k_l: 2)`, and has to be finite and above zero. Opposite hues are 180° apart and not more. To allow for rounding, so are those within 1e-10° of opposite.
+- **`trial.offset_from(standard)`** has ΔL\*, Δa\*, Δb\*, ΔC\* and ΔH\* as `lightness`, `a`, `b`, `chroma` and `hue`, each the trial less the standard. ΔH\* is positive if the shorter way from the standard's hue to the trial's is upward, or if they're opposite.
+- **`drifts`** lists the lights under which ΔE is above the tolerance, in order, each with its index, ΔE and offset. It fails with `:no_match` if ΔE is above it under the first light.
+- **`metamerism_index`** is for a pair that doesn't match exactly under a reference light. It multiplies each of the trial's X, Y and Z under the test light by the standard's over the trial's under the reference light, and gives the ΔE from the standard. It fails with `:black_trial` if the trial's X, Y or Z is zero under the reference light. `drifts` never makes this correction.
+
+A light has no XYZ unless it reaches Y, and no CIELAB unless it reaches all three channels. The failure is `:unlit(channel, which_light)`, which prints as "light 1 doesn't reach the Z channel". A light counts however faint it is, but one so bright that a response overflows a float fails with `:overflow`.
+
+A color from 80 bins of floats takes about twice as long as a response. If a response is zero or small enough to underflow, it's worked out in fractions, which takes about 1 ms.
 
 ## Ranges
 A curve is unknown beyond its ends, and a call that needs it there fails with `:uncovered`. To go on, pass an extension as the last argument, as in `eye.response(lamp, :zero)`. `:zero` takes the curve to be zero there, and `:nearest` holds its value at the nearest end. To treat one curve differently from the others, or to crop it, first call `over`, as in `paint.over(eye.range(), :nearest)`.
@@ -65,6 +119,7 @@ Thickness and pigments need roots, so they give floats. `curve.to_floats()` and 
 - Rebinning keeps energy exactly, in all and in each new bin. It's refused only if the ranges differ.
 - An area, and so an energy or a response, is exactly the sum of each bin's value times its width.
 - Scaling a light is refused only for a negative factor.
+- A surface's XYZ is exactly 100 times its responses over white's Y. It's refused only if that Y is zero, or a curve falls short and no extension is given.
 - A call that crops, adds, stacks or filters curves, or gives a response or a difference, is refused only if a curve falls short and no extension is given.
 
 **Proved for floats and fractions,** of every call that returns:
@@ -77,6 +132,14 @@ Thickness and pigments need roots, so they give floats. `curve.to_floats()` and 
 - A blend weighs each pigment's K and S by its amount. A coat gives its formula the K, S and ground of each wavelength, and the formula for an opaque coat gives a reflectance from 0 to 1.
 - Scaling multiplies each value by the factor, and thickness raises each to the power of the ratio.
 - `Bins`, `Curve`, `Light`, `Filter`, `Surface` and `Pigment` accept exactly the edges or values that are in range and fit together, and keep them as they were given.
+- A `Colorimeter` accepts exactly the observers of three channels that are nowhere negative. Its `xyz` and `lab` are refused as uncovered exactly when a response would be, and its drifts and index never guess at a short curve.
+- A surface that reflects the same share all across the observer's range has a\* and b\* of exactly 0, and an L\* that depends on that share alone.
+- A colorimeter's `drifts` lists a light exactly when its ΔE is above the tolerance, in order and with that ΔE and the trial's offset. It's refused for a bad tolerance, if the pair doesn't match under the first light, or if a listed light gives either surface no CIELAB.
+
+**Proved for colors,** of every call that returns:
+- `Lab` and `Formula.ciede2000` accept exactly the numbers that are in range, and a `Lab` keeps them as given.
+- ΔE is finite, is zero for a color and itself, and is the same either way round, to the last digit.
+- ΔL\*, Δa\* and Δb\* are the trial's less the standard's, and a color with no chroma has a hue of 0.
 
 **Where the proofs stop:**
 - What they say of values leaves out the one wavelength at the very top of a range, which has the last bin's value. The proof that filters add no light covers that too.
@@ -91,6 +154,10 @@ Thickness and pigments need roots, so they give floats. `curve.to_floats()` and 
 - `Sample`'s operations on floats are the ordinary ones, and a valid thickness never overflows a filter.
 - The formulas for coats, against the Kubelka-Munk equations and however dark the coat, and when a pigment is refused as transparent.
 - A difference is from 0 to 1, and doesn't depend on how faint the light is.
+- The formulas for CIELAB, chroma, hue, ΔC\*, ΔH\*, ΔE and the metamerism index, against plain versions and some of the published pairs for CIEDE2000. So is that ΔE is never negative, and that a hue is at least 0 and below 360.
+- White points, and that XYZ of floats is within rounding of the exact one.
+- XYZ, CIELAB, drifts by ΔE and the index don't depend on how bright or faint a light is.
+- When CIELAB or an index is refused for an unlit channel or a black trial, and which channel and light are named.
 - Fractions are in lowest terms, which `==` relies on.
 - `Bins.even`, `Bins.around`, `from_samples`, `from_energies`, `from_surface` and converting a curve to or from floats.
 - A call has no extension unless you pass one.
