@@ -69,6 +69,7 @@ fn main() {
 
   (standard, formula) = (Surface(even([0.04])), Formula.ciede2000())
   trial = Surface(even([0.042, 0.042, 0.0315, 0.0525, 0.0525, 0.0315]))
+  Console.print("difference {meter.observer.difference(standard, trial, tube).to_fixed(4)}")
   for drift in meter.drifts(standard, trial, shop, [warm, tube], formula, 2.2) {
     (delta_e, redder) = (drift.delta_e.to_fixed(2), drift.offset.a.to_fixed(2))
     Console.print("light {drift.light}: ΔE {delta_e}, Δa* {redder}")
@@ -82,6 +83,7 @@ Y 46.52 of 100
 L* 73.88, hue 58.40
 ΔE76 1.91
 ΔH* 1.89
+difference 0.0041
 light 1: ΔE 4.00, Δa* 2.20
 index 4.08
 ```

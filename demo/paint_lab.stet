@@ -18,6 +18,7 @@ fn main() {
 
   (standard, formula) = (Surface(even([0.04])), Formula.ciede2000())
   trial = Surface(even([0.042, 0.042, 0.0315, 0.0525, 0.0525, 0.0315]))
+  Console.print("difference {meter.observer.difference(standard, trial, tube).to_fixed(4)}")
   for drift in meter.drifts(standard, trial, shop, [warm, tube], formula, 2.2) {
     (delta_e, redder) = (drift.delta_e.to_fixed(2), drift.offset.a.to_fixed(2))
     Console.print("light {drift.light}: ΔE {delta_e}, Δa* {redder}")
