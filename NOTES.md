@@ -35,5 +35,6 @@
 - A light that doesn't reach Y has no XYZ, and one that misses any channel has no CIELAB. The refusal names the first of X, Y and Z that was needed and missed. Drifts and the metamerism index also say which light it was.
 - A color from an instrument may have any finite numbers, so long as L\* isn't negative. A chroma, a ΔE or an offset that's too large for a float fails with `:overflow`.
 - A hue is at least 0 and below 360. It's 0 for a color with no chroma, and for one within 1e-10° of 360.
+- A surface's a\* is exactly 0 if its X and Y, as shares of the white point's, agree to 13 digits, and so is its b\* if Y and Z do. So a paint that matches a gray under some light has no hue there.
 - Opposite hues are 180° apart and not more, and their ΔH\* is positive whichever is the standard.
 - The metamerism index is refused if the trial's X, Y or Z is zero under the reference light, and not if it's merely too small for a float. Drifts never use its correction.

@@ -123,7 +123,7 @@ fn Colorimeter.shares(
   Reading { surface: seen, white } = @read(surface, light, extension)
   if first_zero(white) is some(channel) { fail :unlit(channel, which) }
 
-  // Rounding would leave a gray a trace of chroma, and so a hue that changed with the light.
+  // A gray needs no division, so it's exactly neutral and equally light, however many bins round.
   fitted = surface.reflectance.over(@observer.range(), extension)
   values = fitted.values
   prove every i, value in values { identical(value, fitted.level(fitted.bins.edges[i], none)) }

@@ -9,6 +9,10 @@ import ./sample { finite, is_amount }
 // once they've been rounded, so an angle within this many degrees counts as being there.
 const hue_slack = 1e-10
 
+// Shares of the white point that are this close, relative to their size, count as equal. Otherwise
+// a paint that matches a gray would get its hue from how they rounded.
+const share_slack = 1e-13
+
 // L*, a* and b*.
 pub type Lab { pub readonly lightness: F64, pub readonly a: F64, pub readonly b: F64 }
   claim @lightness >= 0 and @lightness.is_finite() and @a.is_finite() and @b.is_finite()
@@ -34,10 +38,15 @@ pub fn Lab.new(lightness: F64, a: F64, b: F64) -> Lab fails Problem {
 internal fn Lab.from_shares(x: F64, y: F64, z: F64) -> Lab {
   claim if identical(x, y) and identical(y, z) { result.a == 0 and result.b == 0 }
 
-  (by_x, by_y, by_z) = (lightness_of(x), lightness_of(y), lightness_of(z))
-  Lab(by_y, 500 * (by_x - by_y) / 116, 200 * (by_y - by_z) / 116) catch _ {
+  Lab(lightness_of(y), 500 * f_gap(x, y), 200 * f_gap(y, z)) catch _ {
     panic("shares are finite and not negative")
   }
+}
+
+// Returns the CIE's f of one share, less that of another.
+fn f_gap(first: F64, second: F64) -> F64 {
+  if (first - second).abs() <= share_slack * max(first, second) { return 0 }
+  (lightness_of(first) - lightness_of(second)) / 116
 }
 
 // This is the CIE's 116 f(t) - 16. Working out f(t) itself would cost a dark color its digits.

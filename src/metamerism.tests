@@ -193,7 +193,33 @@ test "the index is what a user would work out from XYZ" (
     seen.z * wanted.z / got.z / white.z,
   )
 
-  // A gray that's worked out by hand has a trace of chroma, and CIEDE2000 takes the root of that.
   expect measure.metamerism_index(standard, trial, shop, home, formula, extension)
-    .is_near(measure.lab(standard, home, extension).delta_e(corrected, formula), 1e-6)
+    .is_near(measure.lab(standard, home, extension).delta_e(corrected, formula), 1e-9)
+}
+
+test "a paint that's only gray under one light has no hue there, however the light is dimmed" {
+  (measure, orange) = (meter<F64>(), Lab(50, 30, 50))
+  (surface, source) = each(
+    (metamer<F64>(), flat<F64>()),
+    (paint<F64>([0.25, 0.25, 0.25, 0.25, 0.25, 0]), lamp<F64>([1, 13, 7, 3, 2, 0])),
+  )
+  for percentage in 1..100 {
+    color = measure.lab(surface, source.scaled(F64(percentage) / 100))
+    expect color.hue() == 0 and orange.offset_from(color).hue == 0
+  }
+}
+
+test "a trial that's corrected to a gray has no hue" {
+  standard = Surface(Curve(Bins([400.4, 400.9, 401]), [0.25, 0]))
+  trial = Surface(Curve.flat(Range(400, 405), 0.01))
+  shop = Light(Curve(Bins([400, 400.5, 400.6, 400.8, 400.9]), [0.01, 0, 0.13, 0]))
+  home = Light(Curve(Bins([400, 400.2, 400.5]), [0.01, 0.22]))
+  (measure, formula) = (narrow_meter<F64>(), Formula.ciede2000(2))
+  expected =
+    measure.lab(standard, home, :nearest).delta_e(Lab.from_shares(0.25, 0.25, 0.25), formula)
+  for percentage in 1..=100 {
+    dimmed = shop.scaled(F64(percentage) / 100)
+    expect measure.metamerism_index(standard, trial, dimmed, home, formula, :nearest)
+      .is_near(expected, 1e-12)
+  }
 }
