@@ -1,8 +1,7 @@
 # Notes
 
 ## Open questions about the spec
-- **Should a light that's too bright for floats have a color?** Brightening a light mustn't change a color, but overflow follows the rules for responses. So a light whose response overflows is refused with `:overflow`, and any dimmer one gives the same answers. The alternative is to work it out in fractions, as for a very faint light.
-- **When are two hues "exactly opposite"?** ΔH\* and CIEDE2000 jump there, and rounding leaves few such pairs exactly opposite as floats, whether they're an instrument's decimals or two surfaces. So hues within 1e-10° of opposite count as opposite. The alternative is to go by the floats alone, and then dimming a light can flip the sign of ΔH\*. It still can for a color whose chroma is so small, under about a thousandth of its L\*, that rounding moves its hue by more.
+- **What should a glass that passes more than its reflection factor P do?** A measured curve can be a little above a catalog's P. There P × (T / P)^r grows with thickness, and in the end passes 1: with P = 0.92, 0.93 becomes 0.971 at a ratio of 5, and 1.025 at 10. Rule 2 outranks the formula, so a thickness is refused if it would take some bin above 1, and otherwise follows the formula. The alternatives are to cap such a bin at 1 or at P, or to refuse every curve that's above P.
 
 ## Rules that must always hold
 1. Rebinning a light keeps its total energy: exactly for fractions, and to within rounding for floats.
@@ -14,6 +13,8 @@
 7. A surface that reflects the same share at every wavelength is neutral, and equally light, under every light that has a CIELAB, to within rounding.
 8. Brightening or dimming a light changes no XYZ, CIELAB, ΔE, drift by ΔE or metamerism index, beyond rounding.
 9. ΔE is never negative, is zero for a color and itself, and is the same either way round.
+10. With no reflection factor, or one of 1, a thickness gives exactly each transmittance to the power of the ratio.
+11. Wherever a glass passes just its reflection factor, it passes that at every thickness.
 
 ## Other rules
 - Wavelengths are finite, rising and not negative. With fractions, an edge means the decimal that it prints as, so 400.1 is 4001/10.
@@ -24,17 +25,19 @@
 - Curves of different ranges aren't combined until the caller crops them or says how to extend them. A pigment whose amount is zero counts toward a blend's range.
 - A sum, a stack or a blend spans all of its parts' ranges. Filtered or reflected light keeps the light's range, and a coat keeps its ground's.
 - An observer's range spans all of its channels. A channel is blind outside its own curve, and its sensitivity may be negative.
-- A filter of no thickness is clear, even where it was opaque. Fractions are rounded to floats before a thickness is applied, so one that's too small for a float counts as opaque.
+- A filter of no thickness passes its reflection factor everywhere, even where it was opaque, so with none given it's clear. Fractions are rounded to floats before a thickness is applied, so one that's too small for a float counts as opaque.
+- With a reflection factor P, a ratio r turns a transmittance T into P × (T / P)^r, and the answer doesn't remember P. P has to be above 0 and at most 1. If the ratio is bad too, the refusal is for the ratio.
+- A thickness that would add light is refused, naming the first such bin, even if the value there would overflow a float. Rounding can put an answer of just 1 on either side, but a ratio of 1 changes no float and is never refused.
 - Nothing fluoresces, and no light is reflected between filters or off the face of a coat.
 - An observer's `difference` is the widest gap in any channel, as a share of the most that it could be under that light. There's no noise floor, so a channel that gets even 1e-30 of the light counts in full.
 - Both kinds of `drifts` are refused if the pair doesn't match under the first light. A difference or a ΔE of exactly the tolerance is a match. By an observer's difference, so is any pair in the dark. With floats, rounding can put such a difference on either side: 0.51 less 0.5 is just above 0.01.
 - A pigment can't be made from a surface that reflects nothing in some bin, and has no opaque coat if it neither absorbs nor scatters in one.
-- A float that overflows is a failure, and never an infinite result.
+- A float that overflows is a failure, and never an infinite result. So a light whose response overflows has no color, and is refused with `:overflow`.
 - A float that underflows is rounded like any other. So a response or an energy can come out as zero. A difference keeps its digits however faint the light is, and a channel is only in the dark if none of the light falls where it's sensitive.
 - XYZ and CIELAB need an observer of exactly three channels, X, Y and Z, with no negative sensitivity.
 - A light that doesn't reach Y has no XYZ, and one that misses any channel has no CIELAB. The refusal names the first of X, Y and Z that was needed and missed. Drifts and the metamerism index also say which light it was.
 - A color from an instrument may have any finite numbers, so long as L\* isn't negative. A chroma, a ΔE or an offset that's too large for a float fails with `:overflow`.
 - A hue is at least 0 and below 360. It's 0 for a color with no chroma, and for one within 1e-10° of 360.
 - A surface's a\* is exactly 0 if its X and Y, as shares of the white point's, agree to 13 digits, and so is its b\* if Y and Z do. So a paint that matches a gray under some light has no hue there.
-- Opposite hues are 180° apart and not more, and their ΔH\* is positive whichever is the standard.
+- Opposite hues are 180° apart and not more, and their ΔH\* is positive whichever is the standard. Hues within 1e-10° of opposite count as opposite. Rounding can move a hue by more than that, and so flip the sign of ΔH\*, if its chroma is under about a thousandth of its L\*.
 - The metamerism index is refused if the trial's X, Y or Z is zero under the reference light, and not if it's merely too small for a float. Drifts never use its correction.
