@@ -69,16 +69,45 @@ pub fn Filter.stacked(self, other: Filter<N>, extension: Extension? = none) -> F
 
 // Returns the same material, `ratio` times as thick. By the Beer-Lambert law, that multiplies its
 // absorbance. The result holds floats, since a power of a fraction needn't be a fraction.
-pub fn Filter.at_thickness(self, ratio: F64) -> Filter<F64> fails Problem {
+//
+// The reflection factor is the share of the light that gets past both faces, at any thickness.
+// Where the filter passes more than that, a thicker one passes more still, and the call fails with
+// `:too_thick` if it would add light.
+pub fn Filter.at_thickness(self, ratio: F64, reflection_factor: F64 = 1) -> Filter<F64>
+    fails Problem {
   claim (fails :bad_amount) == not is_amount(ratio)
-  claim succeeds or fails :bad_amount or fails :overflow
-  claim if succeeds {
-    result.transmittance.bins == @transmittance.bins and every i, value in @transmittance.values {
+  claim if reflection_factor == 1 { succeeds or fails :bad_amount or fails :overflow }
+  claim if succeeds { result.transmittance.bins == @transmittance.bins }
+  claim if succeeds and reflection_factor == 1 {
+    every i, value in @transmittance.values {
       value.to_float() is some(share)
         and identical(result.transmittance.values[i], share.pow(ratio))
     }
   }
 
   if not is_amount(ratio) { fail :bad_amount }
-  Filter { transmittance: @transmittance.to_floats().map(share => share.pow(ratio)) }
+  if not (0 < reflection_factor <= 1) { fail :bad_reflection_factor }
+
+  shares = @transmittance.to_floats()
+  if reflection_factor == 1 {
+    return Filter { transmittance: shares.map(share => share.pow(ratio)) }
+  }
+
+  values = shares.values.map(share => pane_transmittance(share, ratio, reflection_factor))
+  if values.find_where(value => value > 1) is some(i) { fail :too_thick(shares.bins.bin(i)) }
+  Filter { transmittance: Curve(shares.bins, values) }
+}
+
+// Returns what a pane that passes `share` would pass at `ratio` times its thickness, if its faces
+// alone pass `faces`. That can be above 1, or infinite, if `share` is above `faces`.
+fn pane_transmittance(share: F64, ratio: F64, faces: F64) -> F64 {
+  // These answers are known exactly, so they aren't left to rounding.
+  if ratio == 0 or share == faces { return faces }
+  if ratio == 1 { return share }
+
+  if min(share, faces) >= F64.smallest_normal() { return faces * (share / faces).pow(ratio) }
+
+  // A quotient of smaller floats can overflow or lose its digits, but that of their roots can't.
+  root = faces.sqrt() * (share.sqrt() / faces.sqrt()).pow(ratio)
+  root * root
 }

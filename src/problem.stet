@@ -24,6 +24,8 @@ pub type Problem =
   | not_three_channels(Int)
   | unlit(Channel, WhichLight)
   | black_trial(Channel)
+  | bad_reflection_factor
+  | too_thick(Range)
 
 pub table Channel | letter: Str {
   x               | "X"
@@ -63,6 +65,9 @@ Problem is Shown {
       :unlit(channel, light) => "{describe(light)} doesn't reach the {channel.letter} channel"
       :black_trial(channel) =>
         "the trial's {channel.letter} is zero under the reference light, so it can't be corrected"
+      :bad_reflection_factor => "a reflection factor has to be above 0 and at most 1"
+      :too_thick(bin) =>
+        "the filter is above its reflection factor from {bin}, so that thickness would add light"
     }
   }
 }

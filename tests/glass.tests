@@ -1,0 +1,97 @@
+// Changing a glass's thickness, given the share of the light that gets past its faces.
+
+import spectra { Bins, Curve, Filter, Fraction, Light, Range }
+
+fn even(values: [F64]) -> Curve { Curve(Bins.even(400, 700, values.size), copy values) }
+fn glass(values: [F64]) -> Filter { Filter(even(values)) }
+
+fn in_fractions(filter: Filter) -> Filter<Fraction> {
+  Filter(Curve<Fraction>.from_floats(filter.transmittance))
+}
+
+fn passes(filter: Filter, expected: [F64]) -> Bool {
+  values = filter.transmittance.values
+  values.size == expected.size
+    and every i, value in values { value.is_near(expected[i], 1e-14 * expected[i]) }
+}
+
+test "a thicker glass absorbs more, and loses no more at its faces" {
+  tinted = glass([0.92, 0.46, 0.23, 0])
+  expect passes(tinted.at_thickness(2, reflection_factor: 0.92), [0.92, 0.23, 0.0575, 0])
+  expect passes(in_fractions(tinted).at_thickness(2, 0.92), [0.92, 0.23, 0.0575, 0])
+}
+
+test "with no reflection factor, or one of 1, all of the loss is absorption" {
+  tinted = glass([0.92, 0.46, 0.23, 0])
+  doubled = tinted.at_thickness(2)
+  expect passes(doubled, [0.8464, 0.2116, 0.0529, 0])
+  expect tinted.at_thickness(2, 1) == doubled
+  expect in_fractions(tinted).at_thickness(2) == doubled
+  expect in_fractions(tinted).at_thickness(2, 1) == doubled
+}
+
+test "a ratio of 1 changes nothing, and a ratio of 0 leaves only the faces" {
+  tinted = glass([0.92, 0.46, 0.23, 0])
+  expect tinted.at_thickness(1, 0.92) == tinted
+  expect tinted.at_thickness(0, 0.92) == glass([0.92, 0.92, 0.92, 0.92])
+}
+
+test "a thinner glass absorbs less" {
+  expect passes(glass([0.9, 0.225, 0.009]).at_thickness(0.5, 0.9), [0.9, 0.45, 0.09])
+}
+
+test "a glass keeps its uneven bins" {
+  bins = Bins([400, 500.1, 700])
+  thick = Filter(Curve(bins, [0.728, 0.091])).at_thickness(3, 0.91)
+  expect thick.transmittance.bins == bins
+  expect passes(thick, [0.46592, 0.00091])
+}
+
+test "a thick pane is an ordinary filter, which doesn't remember its reflection factor" {
+  pane = glass([0.92]).at_thickness(5, 0.92)
+  expect pane == glass([0.92])
+  expect Light(even([1])).through(pane).energy().is_near(276, 1e-12)
+  expect passes(pane.stacked(pane), [0.8464])
+  expect passes(pane.rebinned(Bins.even(400, 700, 2)), [0.92, 0.92])
+  expect passes(pane.at_thickness(2), [0.8464])
+}
+
+test "a reflection factor has to be above 0 and at most 1" {
+  factor = each(0.0, -0.5, 92.0, 1 + F64.epsilon(), F64.infinity(), F64.nan())
+  expect glass([0.46]).at_thickness(each(0.0, 1.0, 2.0), factor) fails problem
+    and problem is :bad_reflection_factor
+    and "{problem}" == "a reflection factor has to be above 0 and at most 1"
+}
+
+test "a bad ratio is refused, whatever the reflection factor" {
+  ratio = each(-1.0, F64.infinity(), F64.nan())
+  expect glass([0.46]).at_thickness(ratio, each(0.92, 92.0)) fails :bad_amount
+}
+
+test "a glass that's above its reflection factor follows the formula until it would add light" {
+  expect passes(glass([0.5, 0.125]).at_thickness(2, 0.25), [1, 0.0625])
+  expect passes(glass([1]).at_thickness(0.5, 0.81), [0.9])
+  expect glass([1, 0.93]).at_thickness(1, 0.92) == glass([1, 0.93])
+  expect glass([1, 0.93]).at_thickness(0, 0.92) == glass([0.92, 0.92])
+
+  noisy = glass([0.46, 0.93, 0.95])
+  expect passes(noisy.at_thickness(2, 0.92), [0.23, 0.8649 / 0.92, 0.9025 / 0.92])
+  expect noisy.at_thickness(5, 0.92) fails :too_thick(bin) and bin == Range(600, 700)
+  expect noisy.at_thickness(each(10.0, 1e300), 0.92) fails problem
+    and "{problem}"
+      == "the filter is above its reflection factor from 500 to 600 nm, "
+        + "so that thickness would add light"
+}
+
+test "the smallest floats neither overflow nor lose their digits" {
+  least = 1.0.ldexp(-1074)
+  expect passes(glass([1, 0.25, least, 0]).at_thickness(0.5, least), [
+    1.0.ldexp(-537),
+    1.0.ldexp(-538),
+    least,
+    0,
+  ])
+  expect passes(glass([4 * least]).at_thickness(536, least), [0.25])
+  expect passes(glass([least]).at_thickness(0.5, 0.81), [0.9.ldexp(-537)])
+  expect glass([0.25]).at_thickness(2, least) fails :too_thick(_)
+}
