@@ -108,6 +108,7 @@ fn pane_transmittance(share: F64, ratio: F64, faces: F64) -> F64 {
   if min(share, faces) >= F64.smallest_normal() { return faces * (share / faces).pow(ratio) }
 
   // A quotient of smaller floats can overflow or lose its digits, but that of their roots can't.
-  root = faces.sqrt() * (share.sqrt() / faces.sqrt()).pow(ratio)
-  root * root
+  root = (share.sqrt() / faces.sqrt()).pow(ratio)
+  inside = root * root
+  if inside.is_finite() { faces * inside } else { faces * root * root }
 }

@@ -58,7 +58,7 @@ test "a clear filter stays exactly clear on other bins" (sketch: Sketch, cuts: L
   expect clear.rebinned(sketch.recut(cuts)).transmittance.values.all(share => share == 1)
 }
 
-type Change = stack(Sketch, Extension) | thicken(F64) | rebin(u8)
+type Change = stack(Sketch, Extension) | thicken(F64) | thicken_pane(u8, u8) | rebin(u8)
 
 test "nothing done to a filter makes it add light" (
   lamp: Sketch,
@@ -72,6 +72,13 @@ test "nothing done to a filter makes it add light" (
       :stack(other, how) => filter = filter.stacked(Filter(other.curve<F64>()), how)
       :thicken(ratio) if ratio >= 0 and ratio.is_finite() => filter = filter.at_thickness(ratio)
       :thicken(ratio) => expect filter.at_thickness(ratio) fails :bad_amount
+      :thicken_pane(tenths, loss) => {
+        faces = 1 - F64(loss) / 256
+        filter = filter.at_thickness(F64(tenths) / 10, faces) catch :too_thick(bin) {
+          expect (try filter.transmittance.at(bin.low)) > faces and tenths > 10
+          continue
+        }
+      }
       :rebin(extra) =>
         filter = filter.rebinned(Bins.even(filter.range().low, filter.range().high, Int(extra) + 1))
     }

@@ -93,5 +93,89 @@ test "the smallest floats neither overflow nor lose their digits" {
   ])
   expect passes(glass([4 * least]).at_thickness(536, least), [0.25])
   expect passes(glass([least]).at_thickness(0.5, 0.81), [0.9.ldexp(-537)])
+  expect glass([least]).at_thickness(1e-300, 0.5) == glass([0.5])
   expect glass([0.25]).at_thickness(2, least) fails :too_thick(_)
+}
+
+type Thousandths = Int where 0 <= it <= 1000
+type Factor = Int where 1 <= it <= 1000  // In thousandths.
+type Layers = Int where 0 <= it <= 12
+
+test "a glass passes what its faces and its layers do in turn, unless that would add light" (
+  measured: Thousandths,
+  factor: Factor,
+  layers: Layers,
+) {
+  var exact = Fraction(factor, 1000)
+  for _ in 0..layers { exact = exact.mul(Fraction(measured, factor)) }
+  expected = try exact.to_float()
+
+  pane = Filter(Curve.flat(Range(400, 700), Fraction(measured, 1000)))
+  thick = pane.at_thickness(F64(layers), F64(factor) / 1000) catch :too_thick(_) {
+    expect measured > factor and expected > 1 - 1e-14
+    return
+  }
+
+  expect passes(thick, [expected])
+}
+
+type Amount = F64 where 0 <= it <= F64.max_value()
+type Positive = F64 where 0 < it <= F64.max_value()
+
+fn as_share(amount: F64) -> F64 {
+  if amount > 1 { 1 / amount } else { amount }
+}
+
+test "a reflection factor of 1 gives the plain power, to the last digit" (
+  amount: Amount,
+  ratio: Amount,
+) {
+  share = as_share(amount)
+  expect glass([share]).at_thickness(ratio) == glass([share.pow(ratio)])
+  expect glass([share]).at_thickness(ratio, 1) == glass([share.pow(ratio)])
+}
+
+test "a glass that passes just its reflection factor does so at every thickness" (
+  amount: Positive,
+  ratio: Amount,
+) {
+  factor = as_share(amount)
+  clear = glass([factor])
+  expect clear.at_thickness(ratio, factor) == clear
+  expect in_fractions(clear).at_thickness(ratio, factor) == clear
+}
+
+test "a glass that isn't above its reflection factor stays so, and is never refused" (
+  amounts: [Positive; 2],
+  ratio: Amount,
+) {
+  shares = amounts.map(amount => as_share(amount))
+  factor = max(shares[0], shares[1])
+  expect glass(shares)
+    .at_thickness(ratio, factor).transmittance.values
+    .all(value => value <= factor)
+}
+
+type Halvings = Int where 0 <= it <= 1064  // A thousandth that's halved more often is zero.
+data Faint { start: Factor, halvings: Halvings }
+
+fn Faint.share(self) -> F64 { (F64(@start) / 1000).ldexp(-@halvings) }
+
+test "a thinner glass has that share of the absorbance, however little it or its faces pass" (
+  measured: Faint,
+  faces: Faint,
+  thickness: Thousandths,
+) {
+  (share, factor, ratio) = (measured.share(), faces.share(), F64(thickness) / 1000)
+  expected = (ratio * share.ln() + (1 - ratio) * factor.ln()).exp()
+  thin = glass([share]).at_thickness(ratio, factor)
+  expect thin.transmittance.values[0].is_near(expected, 1e-12 * expected + 1e-323)
+}
+
+test "rounding never has a slightly thinner glass refused" {
+  for step in 1..1000 {
+    for factor in [F64(step) / 1000, 1 - F64(step) * F64.epsilon() / 2] {
+      expect passes(glass([1]).at_thickness(1.0.nextafter(0), factor), [1])
+    }
+  }
 }
