@@ -75,15 +75,43 @@ pub fn Filter.stacked(self, other: Filter<N>, extension: Extension? = none) -> F
 // `:too_thick` if it would add light.
 pub fn Filter.at_thickness(self, ratio: F64, reflection_factor: F64 = 1) -> Filter<F64>
     fails Problem {
+  spec is_valid = is_amount(ratio) and 0 < reflection_factor <= 1
+
   claim (fails :bad_amount) == not is_amount(ratio)
-  claim if reflection_factor == 1 { succeeds or fails :bad_amount or fails :overflow }
-  claim if succeeds { result.transmittance.bins == @transmittance.bins }
-  claim if succeeds and reflection_factor == 1 {
-    every i, value in @transmittance.values {
-      value.to_float() is some(share)
-        and identical(result.transmittance.values[i], share.pow(ratio))
+  claim (fails :bad_reflection_factor) == (is_amount(ratio) and not is_valid)
+  claim if is_valid {
+    succeeds or fails :overflow or (fails :too_thick(_) and reflection_factor < 1)
+  }
+
+  claim if fails :too_thick(bin) {
+    any i, value in @transmittance.values {
+      bin == @transmittance.bins.bin(i)
+        and value.to_float() is some(share)
+        and not (0 <= pane_transmittance(share, ratio, reflection_factor) <= 1)
     }
   }
+
+  claim if succeeds {
+    result.transmittance.bins == @transmittance.bins and every i, value in @transmittance.values {
+      value.to_float() is some(share)
+        and identical(
+          result.transmittance.values[i],
+          if reflection_factor == 1 {
+            share.pow(ratio)
+          } else {
+            pane_transmittance(share, ratio, reflection_factor)
+          },
+        )
+    }
+  }
+
+  // No thickness changes the loss at the faces.
+  claim if succeeds and reflection_factor < 1 {
+    keeps_faces(self, result, ratio, reflection_factor)
+  }
+
+  // At a factor of 1 that's up to `pow`, which the prover can't see into.
+  tested claim if succeeds { keeps_faces(self, result, ratio, reflection_factor) }
 
   if not is_amount(ratio) { fail :bad_amount }
   if not (0 < reflection_factor <= 1) { fail :bad_reflection_factor }
@@ -94,13 +122,21 @@ pub fn Filter.at_thickness(self, ratio: F64, reflection_factor: F64 = 1) -> Filt
   }
 
   values = shares.values.map(share => pane_transmittance(share, ratio, reflection_factor))
-  if values.find_where(value => value > 1) is some(i) { fail :too_thick(shares.bins.bin(i)) }
+  if values.find_where(value => not is_share(value)) is some(i) {
+    fail :too_thick(shares.bins.bin(i))
+  }
+
   Filter { transmittance: Curve(shares.bins, values) }
 }
 
 // Returns what a pane that passes `share` would pass at `ratio` times its thickness, if its faces
 // alone pass `faces`. That can be above 1, or infinite, if `share` is above `faces`.
 fn pane_transmittance(share: F64, ratio: F64, faces: F64) -> F64 {
+  claim if ratio == 1 and share.is_finite() { result == share }
+  claim if min(share, faces) >= 1e-307 and share != faces and ratio != 0 and ratio != 1 {
+    identical(result, faces * (share / faces).pow(ratio))
+  }
+
   // These answers are known exactly, so they aren't left to rounding.
   if ratio == 0 or share == faces { return faces }
   if ratio == 1 { return share }
@@ -111,4 +147,16 @@ fn pane_transmittance(share: F64, ratio: F64, faces: F64) -> F64 {
   root = (share.sqrt() / faces.sqrt()).pow(ratio)
   inside = root * root
   if inside.is_finite() { faces * inside } else { faces * root * root }
+}
+
+// Whether `after` passes just what the faces do, wherever it has nothing to absorb the light.
+spec fn keeps_faces<N: Sample>(
+  before: Filter<N>,
+  after: Filter<F64>,
+  ratio: F64,
+  faces: F64,
+) -> Bool {
+  every i, value in before.transmittance.values {
+    if ratio == 0 or value.to_float() == faces { after.transmittance.values.get(i) == faces }
+  }
 }
