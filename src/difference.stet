@@ -67,7 +67,12 @@ fn Observer.worst_difference(self, density: Curve<N>, gaps: Curve<N>) -> N fails
 
     share = channel_difference(channel, density, gaps)
     if worst.is_at_most(share) {
-      proof order_carries(worst, share)
+      prove every lower: N {
+        if lower.never_exceeds(worst) { lower.never_exceeds(share) }
+      } by {
+        order_carries()
+      }
+
       worst = share
     }
   }

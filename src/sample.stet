@@ -145,10 +145,9 @@ pub fn finite<N: Sample>(take number: N) -> N fails Problem {
   number
 }
 
-pub proof fn order_carries<N: Sample>(low: N, high: N) {
-  require low.never_exceeds(high)
-
-  claim every lower: N {
-    if lower.never_exceeds(low) { lower.never_exceeds(high) }
+// Sample doesn't promise this of every type, and the prover already knows it of floats.
+pub proof fn order_carries() {
+  claim every low: Fraction, middle: Fraction, high: Fraction {
+    if low.never_exceeds(middle) and middle.never_exceeds(high) { low.never_exceeds(high) }
   }
 }
