@@ -45,6 +45,33 @@ Each is its own type, so adding a filter to a light doesn't compile.
 
 A curve is level across each bin. Curves are combined by cutting each at the other's edges, so a narrow line is never smeared. Bad input fails with a `Problem`, which prints as a message.
 
+## A glass's thickness
+`at_thickness(ratio)` takes all of a filter's loss to be absorption. But a pane's two faces reflect about 8% of the light, however thick it is. So pass the catalog's reflection factor P, the share that gets past both faces, and a transmittance T becomes P × (T / P)^ratio. This is [demo/glass.stet](demo/glass.stet), and what it prints.
+
+```stet
+import color/spectra { Bins, Curve, Filter }
+
+fn show(filter: Filter) {
+  Console.print(filter.transmittance.values.map(share => share.to_fixed(3)).join(" "))
+}
+
+fn main() {
+  pane = Filter(Curve(Bins.even(400, 700, 3), [0.92, 0.69, 0.46]))
+  show(pane.at_thickness(5))
+  show(pane.at_thickness(5, reflection_factor: 0.92))
+  show(pane.at_thickness(0, reflection_factor: 0.92))
+}
+```
+```text
+0.659 0.156 0.021
+0.920 0.218 0.029
+0.920 0.920 0.920
+```
+
+P is 1 unless given. It has to be above 0 and at most 1, or the call fails with `:bad_reflection_factor`. The answer is an ordinary filter of floats, on the same bins. It doesn't remember P, so give P each time.
+
+Where a measured curve is above P, the formula has thicker glass pass more: with P = 0.92, 0.93 becomes 0.971 at a ratio of 5. A filter never adds light, so if a bin would go above 1, as that one would at a ratio of 10, the call fails with `:too_thick(bin)`.
+
 ## CIELAB and ΔE
 An observer's `difference` works for any channels, but it's a poor guide for dark paint. To judge a match as a paint lab does, make a `Colorimeter` from an observer of exactly three channels: your X, Y and Z curves, in that order and nowhere negative. This is [demo/paint_lab.stet](demo/paint_lab.stet), and what it prints.
 
@@ -132,7 +159,9 @@ Thickness and pigments need roots, so they give floats. `curve.to_floats()` and 
 - A response is the area under the sensitivity times the light, and times the surface if there is one. A difference is the worst channel's gap as a share of the widest. Both use the extension that you gave. A difference of floats may be worked out in fractions and then rounded.
 - `drifts` lists a light exactly when its difference is above the tolerance, in order and with that difference. It's refused if the pair doesn't match under the first light.
 - A blend weighs each pigment's K and S by its amount. A coat gives its formula the K, S and ground of each wavelength, and the formula for an opaque coat gives a reflectance from 0 to 1.
-- Scaling multiplies each value by the factor, and thickness raises each to the power of the ratio.
+- Scaling multiplies each value by the factor.
+- A thickness keeps the bins, and with a reflection factor P of 1, raises each value to the power of the ratio. With a P below 1, the glass passes exactly P wherever it did before, and everywhere at a ratio of 0. A ratio of 1 then changes no float, and any other answer is P × (T / P)^ratio, if T and P are at least 1e-307.
+- A thickness is refused for its ratio or its P exactly when one is out of range, and as too thick only if the value worked out for the named bin isn't from 0 to 1.
 - `Bins`, `Curve`, `Light`, `Filter`, `Surface` and `Pigment` accept exactly the edges or values that are in range and fit together, and keep them as they were given.
 - A `Colorimeter` accepts exactly the observers of three channels that are nowhere negative. Its `xyz` and `lab` are refused as uncovered exactly when a response would be, and its drifts and index never guess at a short curve.
 - A surface that reflects the same share all across the observer's range has a\* and b\* of exactly 0, and an L\* that depends on that share alone.
@@ -154,6 +183,7 @@ Thickness and pigments need roots, so they give floats. `curve.to_floats()` and 
 **Only tested,** on examples and generated curves:
 - Areas, rebinning, responses and differences of floats are within rounding of the exact ones.
 - `Sample`'s operations on floats are the ordinary ones, and a valid thickness never overflows a filter.
+- A thickness is within rounding of the exact answer, including for a T of 0 and a T or P under 1e-307. A glass that's nowhere above P is never too thick. With a P of 1, a clear bin stays clear, and a ratio of 0 clears them all.
 - The formulas for coats, against the Kubelka-Munk equations and however dark the coat, and when a pigment is refused as transparent.
 - A difference is from 0 to 1, and doesn't depend on how faint the light is.
 - The formulas for CIELAB, chroma, hue, ΔC\*, ΔH\*, ΔE and the metamerism index, against plain versions and some of the published pairs for CIEDE2000. So is that ΔE is never negative, and that a hue is at least 0 and below 360.
@@ -162,4 +192,4 @@ Thickness and pigments need roots, so they give floats. `curve.to_floats()` and 
 - When CIELAB or an index is refused for an unlit channel or a black trial, and which channel and light are named.
 - Fractions are in lowest terms, which `==` relies on.
 - `Bins.even`, `Bins.around`, `from_samples`, `from_energies`, `from_surface` and converting a curve to or from floats.
-- A call has no extension unless you pass one.
+- A call has no extension, and a reflection factor of 1, unless you pass one.
