@@ -144,52 +144,64 @@ fn main() {
 Thickness and pigments need roots, so they give floats. `curve.to_floats()` and `Curve<Fraction>.from_floats(curve)` convert. A surface's response in three channels of 80 bins takes about 10 µs with floats, and 400 µs with fractions. Exact answers can grow long: a response to 3,600 pixels of uneven width has some 30,000 digits, and takes 0.2 s.
 
 ## How sure it is
-**Proved for fractions,** of every call that returns:
+**Proved for fractions:**
 - Rebinning keeps energy exactly, in all and in each new bin. It's refused only if the ranges differ.
 - An area, and so an energy or a response, is exactly the sum of each bin's value times its width.
 - Scaling a light is refused only for a negative factor.
-- A surface's XYZ is exactly 100 times its responses over white's Y. It's refused only if that Y is zero, or a curve falls short and no extension is given.
+- A surface's XYZ is exactly 100 times its responses, divided by the Y response to a perfect white. It's refused only if that Y is zero, or a curve falls short and no extension is given.
 - A call that crops, adds, stacks or filters curves, or gives a response or a difference, is refused only if a curve falls short and no extension is given.
 
-**Proved for floats and fractions,** of every call that returns:
-- Light that has passed a filter or left a surface is no brighter than before, at any wavelength.
-- A response or a difference is refused as uncovered exactly when a curve falls short of one of the observer's channels and no extension was given. `over`, sums, stacks, filtered light and coats are likewise refused exactly when they'd need a guess.
-- `over` keeps a curve's own values, and extends it just as you said. A sum, a stack and filtered or reflected light have the sum or the product of the two values, each extended as you said.
-- A rebinned curve, light, filter or surface is on the new bins.
-- A response is the area under the sensitivity times the light, and times the surface if there is one. A difference is the worst channel's gap as a share of the widest. Both use the extension that you gave. A difference of floats may be worked out in fractions and then rounded.
-- `drifts` lists a light exactly when its difference is above the tolerance, in order and with that difference. It's refused if the pair doesn't match under the first light.
-- A blend weighs each pigment's K and S by its amount. A coat gives its formula the K, S and ground of each wavelength, and the formula for an opaque coat gives a reflectance from 0 to 1.
-- Scaling multiplies each value by the factor.
-- A thickness keeps the bins, and with a reflection factor P of 1, raises each value to the power of the ratio. With a P below 1, the glass passes exactly P wherever it did before, and everywhere at a ratio of 0. A ratio of 1 then changes no float, and any other answer is P × (T / P)^ratio, if T and P are at least 1e-307.
-- A thickness is refused for its ratio or its P exactly when one is out of range, and as too thick only if the value worked out for the named bin isn't from 0 to 1.
+**Proved for floats and fractions:**
 - `Bins`, `Curve`, `Light`, `Filter`, `Surface` and `Pigment` accept exactly the edges or values that are in range and fit together, and keep them as they were given.
-- A `Colorimeter` accepts exactly the observers of three channels that are nowhere negative. Its `xyz` and `lab` are refused as uncovered exactly when a response would be, and its drifts and index never guess at a short curve.
-- A surface that reflects the same share all across the observer's range has a\* and b\* of exactly 0, and an L\* that depends on that share alone.
-- A colorimeter's `drifts` lists a light exactly when its ΔE is above the tolerance, in order and with that ΔE and the trial's offset. It's refused for a bad tolerance, if the pair doesn't match under the first light, or if a listed light gives either surface no CIELAB.
+- Light that has passed a filter or left a surface is no brighter than before, at any wavelength.
+- A response or a difference fails with `:uncovered` exactly when a curve falls short of the observer's range and no extension was given. The same goes for `over`, sums, stacks, filtered light and coats, with the range that each needs.
+- `over` keeps a curve's own values, and extends it just as you said.
+- At each wavelength, a sum adds the two values, and a stack and filtered or reflected light multiply them. Each curve is extended as you said.
+- Scaling a light multiplies each value by the factor.
+- A rebinned curve, light, filter or surface is on the new bins.
+- A response is the area under the sensitivity times the light, and times the surface if there is one. A difference is the largest gap in any channel, as a share of the most that it could be there. Both use the extension that you gave.
+- An observer's `drifts` lists a light exactly when its difference is above the tolerance, in order and with that difference. It's refused if the pair doesn't match under the first light.
+- A blend weighs each pigment's absorption and scattering by its amount.
+- A coat is worked out from the absorption, scattering and ground at each wavelength. An opaque coat's reflectance is from 0 to 1.
 
-**Proved for colors,** of every call that returns:
-- `Lab` and `Formula.ciede2000` accept exactly the numbers that are in range, and a `Lab` keeps them as given.
-- ΔE is finite, is zero for a color and itself, and is the same either way round, to the last digit.
-- ΔL\*, Δa\* and Δb\* are the trial's less the standard's, and a color with no chroma has a hue of 0.
+**Proved for a filter's thickness,** where P is the reflection factor, and T is a value, rounded to a float:
+- The answer is on the same bins.
+- With a P of 1, T becomes T^ratio.
+- With a P below 1, the glass passes exactly P wherever it did before, and everywhere at a ratio of 0. A ratio of 1 leaves T as it is. Otherwise T becomes P × (T / P)^ratio, if T and P are at least 1e-307.
+- A ratio or a P is refused as bad exactly when it's out of range. A call fails with `:too_thick` only if the value worked out for the named bin isn't from 0 to 1.
+
+**Proved for CIELAB and ΔE:**
+- A `Colorimeter` accepts exactly the observers of three channels that are nowhere negative. `Lab` and `Formula.ciede2000` accept exactly the numbers that are in range, and a `Lab` keeps them as given.
+- `xyz` and `lab` fail with `:uncovered` exactly when a response would. Drifts and the metamerism index are refused then too.
+- A surface that reflects the same share all across the observer's range has a\* and b\* of exactly 0, and an L\* that depends on that share alone.
+- A colorimeter's `drifts` lists a light exactly when the ΔE between the pair's two `lab` colors is above the tolerance, in order and with that ΔE and the trial's offset. It's refused for a bad tolerance, if the pair doesn't match under the first light, or if either surface has no CIELAB under one of the other lights.
+- ΔE is zero for a color and itself, and is the same either way round, to the last digit.
+- ΔL\*, Δa\* and Δb\* are the trial's less the standard's. A color whose a\* and b\* are exactly 0 has a hue of 0.
 
 **Where the proofs stop:**
-- What they say of values leaves out the one wavelength at the very top of a range, which has the last bin's value. The proof that filters add no light covers that too.
-- For floats, they say which of `Sample`'s operations are done, and not what those give or how far rounding or underflow moves the answer. They don't say what an area or a rebinned value of floats is. Nor do they say when a call fails with `:overflow`.
+- For floats, they say which arithmetic is done, and not how far rounding or underflow moves the answer. They don't say what an area or a rebinned value of floats comes to, so the same goes for an energy, a response or a difference.
+- They don't say that a surface's CIELAB, or a ΔE, is the right number, even for fractions. So a list of drifts is proved to follow the package's own numbers, and is only as right as they are.
+- A rule about an answer holds if the call gives one. Except as said above, it's only tested that good input isn't refused, with `:overflow` or otherwise.
+- What they say of values leaves out the one wavelength at the very top of a range, which has the last bin's value. The proof that filters add no light does cover it.
 - They don't rule out a panic, and they take Stet's big integers, its `pow` and the digits that a float prints as on trust.
-- They don't cover a `Sample` type of your own.
+- They don't cover curves that hold a number type of your own (a `Sample`).
 
-**Checked whenever a value is made:** no light or pigment is negative, and every filter and surface is from 0 to 1, including one that was stacked, thickened, rebinned or coated. The proof that filters add no light relies on that. Reducing a fraction checks that it divided evenly.
+**Checked on every call:**
+- No light or pigment is negative, and every filter and surface is from 0 to 1, including one that was stacked, thickened, rebinned or coated. The proof that filters add no light relies on that.
+- A ΔE is finite, or the call fails with `:overflow`.
+- Reducing a fraction leaves no remainder.
 
 **Only tested,** on examples and generated curves:
-- Areas, rebinning, responses and differences of floats are within rounding of the exact ones.
-- `Sample`'s operations on floats are the ordinary ones, and a valid thickness never overflows a filter.
-- A thickness is within rounding of the exact answer, including for a T of 0 and a T or P under 1e-307. A glass that's nowhere above P is never too thick. With a P of 1, a clear bin stays clear, and a ratio of 0 clears them all.
-- The formulas for coats, against the Kubelka-Munk equations and however dark the coat, and when a pigment is refused as transparent.
+- Areas, rebinning, responses, differences and XYZ of floats are within rounding of the exact ones.
+- The package's arithmetic on floats is the ordinary kind.
+- Converting between floats and fractions. A thickness of fractions relies on that, and so do CIELAB and a difference under a very faint light.
+- A thickness is within rounding of the exact answer, including for a T of 0 and a T or P under 1e-307, and never fails with `:overflow`. A glass that's nowhere above P is never too thick. With a P of 1, a clear bin stays clear, and a ratio of 0 clears them all.
+- Coats follow the Kubelka-Munk equations, however dark they are, and a transparent pigment has no opaque coat.
 - A difference is from 0 to 1, and doesn't depend on how faint the light is.
-- The formulas for CIELAB, chroma, hue, ΔC\*, ΔH\*, ΔE and the metamerism index, against plain versions and some of the published pairs for CIEDE2000. So is that ΔE is never negative, and that a hue is at least 0 and below 360.
-- White points, and that XYZ of floats is within rounding of the exact one.
+- The formulas for white points, CIELAB, chroma, hue, ΔC\*, ΔH\*, ΔE and the metamerism index, against plain versions and some of the published pairs for CIEDE2000.
+- ΔE is never negative, and a hue is at least 0 and below 360.
 - XYZ, CIELAB, drifts by ΔE and the index don't depend on how bright or faint a light is.
 - When CIELAB or an index is refused for an unlit channel or a black trial, and which channel and light are named.
 - Fractions are in lowest terms, which `==` relies on.
-- `Bins.even`, `Bins.around`, `from_samples`, `from_energies`, `from_surface` and converting a curve to or from floats.
+- `Bins.even`, `Bins.around`, `from_samples`, `from_energies` and `from_surface`.
 - A call has no extension, and a reflection factor of 1, unless you pass one.
