@@ -55,3 +55,39 @@ These are gaps that README.md or NOTES.md names, and aren't counted as bugs.
 - **A stack doesn't know how many faces it has.** Two clear panes of 0.92, stacked and made five times as thick with P = 0.92, pass 0.606, where the real ones pass 0.8464. The caller has to give P², and README.md only says to "give P each time".
 - **The top edge of a cropped light can miss a filter.** A flat light of 1 from 400 to 550 nm, through a filter that's opaque from 550 nm up, reads 1 at 550 nm, where the filter reads 0. No energy or response is affected.
 - **A fraction whose denominator turns out to be 0 panics,** as `Fraction(1, n)` does, though README.md says that bad input fails with a `Problem`.
+
+## 2027-01-08, at 9bc5885
+A second review of the same code, which looked where the first didn't. It found no wrong answer for floats or fractions. It found one slow call, which looks like another way into bug 1 above. The three bugs above weren't tried again, and the code hasn't changed since.
+
+### What was tried
+Everything ran in programs that added the package with `stet add`.
+- 40,000 generated coats, opaque coats, pigments from surfaces, differences, XYZs, CIELABs and indexes, with values from the smallest float to the largest, and -0. All agreed with an independent model, apart from some that failed with `:overflow`, as NOTES.md allows: coats whose K, S or S × thickness is above 1e307, and pigments from a reflectance near the smallest float.
+- 10,000 weighted CIEDE2000 pairs, with opposite, mirrored and equal hues, and grays. All agreed with the paper's formula.
+- Arithmetic, printing and rounding of 20,000 pairs of fractions, of up to thousands of digits, and 14,000 floats read as fractions. They included ties, and every power of two. All agreed with Python's.
+- A JavaScript build of the caller, which gave the same digits as the native one on 56,000 calls. A release of the caller, which passed.
+- Getting around the types from outside: building or editing a record by hand, or passing a filter as a light. None of it compiles.
+- A number type of the caller's own.
+- Times for many parts, each about a second or less: a blend of 1,000 pigments on different bins, a sum of 5,000 lines, an exact stack of 200 filters, drifts over 10,000 lights, and exact answers from two spectrometers' lights.
+
+### Bugs
+**4. The CIELAB of a gray that's exactly as light as a paint takes minutes, with no light scaled.** Take `lamp`, `eye` and `paint` from bug 1.
+
+```stet
+meter = Colorimeter(eye)
+gray = Surface(Curve.flat(eye.range(), meter.xyz(paint, lamp).y.div(Fraction(100))))  // 1 s
+```
+
+`meter.lab(paint, lamp)` takes 1 s, and `meter.lab(gray, lamp)` takes 224 s. Seconds would do, since the gray is a single bin. The answer is right: both have an L\* of 72.2076. With an observer at 1 nm, such a gray takes about 4 s. Whoever fixes bug 1 should try this input too.
+
+### For the owner to decide
+These are gaps that README.md names, and aren't counted as bugs.
+- **A color of floats takes over 100 times as long if the paint reflects nothing in one channel.** README.md gives "about 1 ms" for a response of zero, but that's for 80 bins. It's 5 ms at 1 nm, and 56 ms under a 4,096-pixel light. Any pure black or ideal deep red meets it. With the paint lab's `meter` and `even`, and bug 1's `bins`, this takes 114 s for z = 0, and 1 s for z = 1e-30. Both lists are empty.
+
+  ```stet
+  lamps = List.filled_by(2000, k => {
+    Light.from_energies(bins, List.filled_by(4096, i => F64(100 + (i + k) % 17)))
+  })
+  (standard, trial) = (Surface(even([z, z, 0.8])), Surface(even([z, z, 0.81])))
+  meter.drifts(standard, trial, lamps[0], lamps, Formula.ciede2000(), 1)
+  ```
+- **A caller's own `Sample` with fewer digits than an F64 gets random hues, and can panic.** README.md only says that the proofs don't cover one. With a type that wraps an F32, the paint lab's orange comes out right. But its `trial`, which matches a gray, has a hue of 145, 234 and 270 under flat lights of 1, 3 and 10, on just one bin. And `Light.from_energies` on the edges 400, 532, 532.00001 and 700 panics, where it might fail with a `Problem`.
