@@ -9,7 +9,7 @@
 3. I get no response from curves that don't cover the observer's range, unless I say how to extend them.
 4. Aligning bins never moves or smears a curve: a sum or a product is right at every wavelength, apart from the top edge of a curve that's cropped or extended, which then belongs to another bin.
 5. A blend of pigments reflects what the Kubelka-Munk model says, which is never less than none of the light or more than all of it.
-6. I'm told of every light that parts a matching pair, and of no other.
+6. I'm told of every light that parts a matching pair, and of no other, however narrow its lines.
 7. A surface that reflects the same share at every wavelength is neutral, and equally light, under every light that has a CIELAB, to within rounding.
 8. Brightening or dimming a light changes no XYZ, CIELAB, ΔE, drift by ΔE or metamerism index, beyond rounding.
 9. ΔE is never negative, is zero for a color and itself, and is the same either way round.
@@ -17,7 +17,7 @@
 11. Wherever a glass passes just its reflection factor, it passes that at every thickness.
 
 ## Other rules
-- Wavelengths are finite, rising and not negative. With fractions, an edge means the decimal that it prints as, so 400.1 is 4001/10.
+- Wavelengths are finite, rising and not negative. With fractions, an edge means the decimal that it prints as, so 400.1 is 4001/10. With floats it means the very number that the float holds, however faint the light or dark the paint.
 - An edge that's worked out, for even bins or a table, is the float nearest to the exact one. If two of them round to the same float, the bins are refused as out of order.
 - An edge belongs to the bin above it, apart from a curve's last edge.
 - A sample in a table stands for the wavelengths up to halfway to its neighbors, and the curve ends at the first and last samples.

@@ -13,6 +13,18 @@ pub fn Curve.area(self) -> N fails Problem {
   finite(total)
 }
 
+// Returns the area of a curve that was worked out from `unrounded` curves of N. Each bin keeps the
+// width that it has in N. `area` would take the gap between its edges' decimals, which for a narrow
+// bin isn't the width that its energy was spread over.
+internal fn unrounded_area<N: Sample>(curve: Curve<Fraction>) -> Fraction {
+  var total = Fraction(0)
+  for i, value in curve.values {
+    total = total.add(value.mul(as_fraction(width<N>(curve.bins.bin(i)))))
+  }
+
+  total
+}
+
 // Moves the curve to other bins, and keeps its area. Each new bin gets the curve's mean over it.
 // The bins have to span the same range, since fewer wavelengths would lose some of the area, and
 // more would be a guess.

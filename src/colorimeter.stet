@@ -3,14 +3,14 @@
 part metamerism
 
 import ./bins { Range }
-import ./curve { Curve, Extension, width }
+import ./curve { Curve, Extension, unrounded_area, width }
 import ./fraction { Fraction }
 import ./lab { Formula, Lab, Offset }
 import ./light { Light }
 import ./observer { Observer }
 import ./problem { Channel, Problem, WhichLight }
 import ./ratio { ratio }
-import ./sample { Sample, is_amount }
+import ./sample { Sample, as_fraction, is_amount }
 import ./surface { Surface }
 
 pub type Colorimeter<N: Sample = F64> { pub readonly observer: Observer<N> }
@@ -198,13 +198,15 @@ fn Colorimeter.read_unrounded(
   light: Light<N>,
   extension: Extension?,
 ) -> Reading fails Problem {
-  exact_observer = Observer(@observer.channels.map(channel => channel.unrounded()))
-  exact_surface = Surface(surface.reflectance.unrounded())
-  exact_light = Light(light.density.unrounded())
-  Reading {
-    surface: as_fractions(exact_observer.surface_response(exact_surface, exact_light, extension)),
-    white: as_fractions(exact_observer.response(exact_light, extension)),
-  }
+  falling = light.density.unrounded().over(@observer.range(), extension)
+  reflected = falling.product(surface.reflectance.unrounded(), extension)
+  Reading { surface: @unrounded_responses(reflected), white: @unrounded_responses(falling) }
+}
+
+fn Colorimeter.unrounded_responses(self, density: Curve<Fraction>) -> Xyz<Fraction> fails Problem {
+  as_fractions(@observer.channels.map(channel => {
+    unrounded_area<N>(channel.unrounded().product(density, none))
+  }))
 }
 
 // Whether underflow may have cost a response some of its digits. What reflected light loses is
@@ -224,10 +226,6 @@ fn as_fractions<N: Sample>(responses: [N]) -> Xyz<Fraction> {
   require responses.size == 3
 
   Xyz { x: as_fraction(responses[0]), y: as_fraction(responses[1]), z: as_fraction(responses[2]) }
-}
-
-fn as_fraction<N: Sample>(number: N) -> Fraction {
-  number.to_fraction() else panic("values and responses are finite")
 }
 
 spec fn Colorimeter.needs_a_guess(

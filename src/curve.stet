@@ -10,7 +10,7 @@ import ./ratio {
   Ratio, decimal, equal_floats, gaps_add_up, minus_undoes_plus, plus_regroups, ratio,
   times_distributes, zero_laws,
 }
-import ./sample { Sample, finite, is_amount, is_share }
+import ./sample { Sample, as_fraction, finite, is_amount, is_share }
 
 // The curve is level across each bin, and unknown outside its range.
 pub type Curve<N: Sample = F64> { pub readonly bins: Bins, pub readonly values: List<N> }
@@ -209,7 +209,7 @@ pub fn Curve.from_floats(curve: Curve<F64>) -> Curve<N> {
   Curve { bins: curve.bins, values: curve.values.map(value => exactly<N>(value)) }
 }
 
-// Returns a curve of floats as the very numbers that they hold.
+// Returns a curve of floats as the very numbers that they hold. Its area is `unrounded_area`.
 internal fn Curve.unrounded(self) -> Curve<Fraction> {
   values = @values.map(value => {
     number = value.to_float() else panic("values are finite")

@@ -98,8 +98,34 @@ fn channel_difference<N: Sample>(channel: Curve<N>, density: Curve<N>, gaps: Cur
   (share, widest) = share_and_widest(channel, density, gaps)
   if not may_have_underflowed(widest, channel, density) { return share }
 
-  (exact, _) = share_and_widest(channel.unrounded(), density.unrounded(), gaps.unrounded())
+  exact = unrounded_share<N>(channel.unrounded(), density.unrounded(), gaps.unrounded())
   rounded<N>(exact) else panic("a difference is from 0 to 1")
+}
+
+// The share that `share_and_widest` gives, from `unrounded` curves of N.
+fn unrounded_share<N: Sample>(
+  channel: Curve<Fraction>,
+  density: Curve<Fraction>,
+  gaps: Curve<Fraction>,
+) -> Fraction fails Problem {
+  claim never (fails :overflow)
+  claim if density.range().covers(channel.range()) and gaps.range().covers(channel.range()) {
+    succeeds
+  }
+
+  claim if succeeds {
+    any weights: Curve<Fraction> {
+      weights.is_product(channel, density, none) and is_unrounded_mean<N>(result, weights, gaps)
+    }
+  }
+
+  weights = channel.product(density, none)
+  sizes = weights.combine(gaps, none, (weight, _) => magnitude(weight))
+  prove is_magnitude(sizes, weights)
+  widest = unrounded_area<N>(sizes)
+  if widest.is_zero() { return widest }
+
+  magnitude(unrounded_area<N>(weights.product(gaps, none))).div(widest)
 }
 
 fn share_and_widest<N: Sample>(channel: Curve<N>, density: Curve<N>, gaps: Curve<N>) -> (N, N)
@@ -221,12 +247,8 @@ spec fn is_rounded_once<N: Sample>(
   density: Curve<N>,
   gaps: Curve<N>,
 ) -> Bool {
-  share_and_widest<Fraction>(
-    channel.unrounded(),
-    density.unrounded(),
-    gaps.unrounded(),
-  ) returns exact
-    and rounded<N>(exact.0) is some(nearest)
+  unrounded_share<N>(channel.unrounded(), density.unrounded(), gaps.unrounded()) returns exact
+    and rounded<N>(exact) is some(nearest)
     and identical(share, nearest)
 }
 
@@ -242,6 +264,26 @@ spec fn is_weighted_mean<N: Sample>(share: N, weights: Curve<N>, gaps: Curve<N>)
           weighted.is_product(weights, gaps, none)
             and weighted.area() returns gap
             and identical(share, magnitude(gap).div(widest))
+        }
+      }
+  }
+}
+
+// The same, with each bin as wide as it is in N.
+spec fn is_unrounded_mean<N: Sample>(
+  share: Fraction,
+  weights: Curve<Fraction>,
+  gaps: Curve<Fraction>,
+) -> Bool {
+  any sizes: Curve<Fraction> {
+    widest = unrounded_area<N>(sizes)
+    is_magnitude(sizes, weights)
+      and if widest.is_zero() {
+        share.is_zero()
+      } else {
+        any weighted: Curve<Fraction> {
+          weighted.is_product(weights, gaps, none)
+            and identical(share, magnitude(unrounded_area<N>(weighted)).div(widest))
         }
       }
   }

@@ -3,7 +3,7 @@
 part difference, drift
 
 import ./bins { Range }
-import ./curve { Curve, Extension, width }
+import ./curve { Curve, Extension, unrounded_area, width }
 import ./fraction { Fraction }
 import ./light { Light }
 import ./problem { Problem }

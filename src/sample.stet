@@ -145,6 +145,10 @@ pub fn finite<N: Sample>(take number: N) -> N fails Problem {
   number
 }
 
+pub fn as_fraction<N: Sample>(number: N) -> Fraction {
+  number.to_fraction() else panic("values, widths and responses are finite")
+}
+
 // Sample doesn't promise this of every type, and the prover already knows it of floats.
 pub proof fn order_carries() {
   claim every low: Fraction, middle: Fraction, high: Fraction {
