@@ -11,7 +11,7 @@
 5. A blend of pigments reflects what the Kubelka-Munk model says, which is never less than none of the light or more than all of it.
 6. I'm told of every light that parts a matching pair, and of no other, however narrow its lines.
 7. A surface that reflects the same share at every wavelength is neutral, and equally light, under every light that has a CIELAB, to within rounding.
-8. Brightening or dimming a light changes no XYZ, CIELAB, ΔE, drift by ΔE or metamerism index, beyond rounding.
+8. Brightening or dimming a light, or cutting it into finer bins, changes no XYZ, CIELAB, ΔE, drift by ΔE or metamerism index beyond rounding, and gives no hue to a paint that matches a gray.
 9. ΔE is never negative, is zero for a color and itself, and is the same either way round.
 10. With no reflection factor, or one of 1, a thickness gives exactly each transmittance to the power of the ratio.
 11. Wherever a glass passes just its reflection factor, it passes that at every thickness.
@@ -21,7 +21,7 @@
 - An edge that's worked out, for even bins or a table, is the float nearest to the exact one. If two of them round to the same float, the bins are refused as out of order.
 - An edge belongs to the bin above it, apart from a curve's last edge.
 - A sample in a table stands for the wavelengths up to halfway to its neighbors, and the curve ends at the first and last samples.
-- New bins have to span exactly the curve's range, or rebinning is refused. So do a pigment's two curves.
+- New bins have to span exactly the curve's range, or rebinning is refused. So do a pigment's two curves. A new bin that's inside an old one keeps its value exactly, even with floats.
 - Curves of different ranges aren't combined until the caller crops them or says how to extend them. A pigment whose amount is zero counts toward a blend's range.
 - A sum, a stack or a blend spans all of its parts' ranges. Filtered or reflected light keeps the light's range, and a coat keeps its ground's.
 - An observer's range spans all of its channels. A channel is blind outside its own curve, and its sensitivity may be negative.

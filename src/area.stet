@@ -7,10 +7,9 @@ pub fn Curve.area(self) -> N fails Problem {
   claim if succeeds { result.is_finite() } else { fails :overflow }
   claim if N.is_exact() { succeeds and result.exact() == @exact_area() }
 
-  var total = N.zero()
-  for i, value in @values { total = total.add(value.mul(width<N>(@bins.bin(i)))) }
-
-  finite(total)
+  areas = List.filled_by(@values.size, i => @values[i].mul(width<N>(@bins.bin(i))))
+  proof if N.is_exact() { bins_add_up(self, areas) }
+  finite(sum_by_halves(areas))
 }
 
 // Returns the area of a curve that was worked out from `unrounded` curves of N. Each bin keeps the
@@ -35,30 +34,49 @@ pub fn Curve.rebinned(self, bins: Bins) -> Curve<N> fails Problem {
 
   if bins.range() != @range() { fail :different_range(bins.range(), @range()) }
 
-  // Widths are added up alongside the areas, so that both round alike, and a mean of floats that
-  // are at most 1 can't come out above 1.
-  var areas = List.filled(bins.count(), N.zero()), widths = List.filled(bins.count(), N.zero())
   alignment = bins.align(@bins)
-  spec cuts = alignment.bins.edges
-  proof if N.is_exact() { nothing_gathered(self, bins, areas, widths, cuts[0]) }
-  for i, piece in alignment.pieces {
-    invariant areas.size == bins.count() and widths.size == bins.count()
-    invariant if N.is_exact() { @is_gathered(bins, areas, widths, cuts[i]) }
+  (cuts, pieces) = (alignment.bins.edges[..], alignment.pieces[..])
+  widths = List.filled_by(pieces.size, i => width<N>(alignment.bins.bin(i)))
+  areas = List.filled_by(pieces.size, i => @values[pieces[i].other].mul(widths[i]))
+  prove if N.is_exact() { @is_cut(alignment, areas, widths) }
 
-    spec before = (areas, widths)
-    piece_width = width<N>(alignment.bins.bin(i))
-    areas[piece.own] = areas[piece.own].add(@values[piece.other].mul(piece_width))
-    widths[piece.own] = finite(widths[piece.own].add(piece_width))
-    proof if N.is_exact() {
-      piece_gathered(self, bins, piece, cuts[i], cuts[i + 1], before, (areas, widths))
+  // The next new bin begins with the piece at `start`.
+  var means = List<N>(), start = 0
+  for i, piece in pieces {
+    invariant 0 <= start <= i and means.size <= bins.count()
+    invariant cuts[start] == bins.edges[means.size]
+    invariant start == i or (means.size < bins.count() and cuts[i] < bins.edges[means.size + 1])
+    invariant if N.is_exact() {
+      every k, mean in means { @has_mean(mean, bins.edges[k], bins.edges[k + 1]) }
     }
+
+    end = i + 1
+    prove piece.own == means.size
+    if cuts[end] < bins.edges[piece.own + 1] { continue }
+
+    // A bin that was only cut keeps its value, even if its area underflows. Otherwise widths are
+    // added up just as the areas are, so that both round alike, and a mean of floats that are at
+    // most 1 can't come out above 1.
+    mean = if start == i {
+      @values[piece.other]
+    } else {
+      sum_by_halves(areas[start..end]).div(finite(sum_by_halves(widths[start..end])))
+    }
+
+    prove if N.is_exact() {
+      @has_mean(mean, bins.edges[piece.own], bins.edges[piece.own + 1])
+    } by {
+      mean_of_pieces(self, alignment, areas, widths, start, end, mean)
+      equal_wavelengths(self, cuts[start], bins.edges[piece.own])
+      equal_wavelengths(self, cuts[end], bins.edges[piece.own + 1])
+    }
+
+    means.push(mean)
+    start = end
   }
 
-  rebinned = Curve.computed(bins, List.filled_by(bins.count(), i => areas[i].div(widths[i])))
-  proof if N.is_exact() {
-    all_gathered(self, rebinned, areas, widths, cuts[cuts.size - 1])
-  }
-
+  rebinned = Curve.computed(bins, means)
+  proof if N.is_exact() { shares_add_up(rebinned, self, bins.count()) }
   rebinned
 }
 
@@ -114,8 +132,9 @@ internal spec fn Curve.is_rebinned(self, source: Curve<N>, bins: Bins) -> Bool {
 }
 
 spec fn Curve.has_shares_of(self, source: Curve<N>) -> Bool {
-  every i, value in @values {
-    (low, high) = (@bins.edges[i], @bins.edges[i + 1])
-    value.exact().times(distance(low, high)) == source.area_between(low, high)
-  }
+  every i, value in @values { source.has_mean(value, @bins.edges[i], @bins.edges[i + 1]) }
+}
+
+spec fn Curve.has_mean(self, mean: N, low: F64, high: F64) -> Bool {
+  mean.exact().times(distance(low, high)) == @area_between(low, high)
 }

@@ -1,102 +1,93 @@
-// Why rebinning exact samples keeps their area. Nothing here is compiled.
+// Why the area of exact samples is exact, and rebinning keeps it. Nothing here is compiled.
 
 part of curve
 
-// Whether each new bin has the area and the width of its part that's below a wavelength.
-spec fn Curve.is_gathered(self, bins: Bins, areas: [N], widths: [N], wavelength: F64) -> Bool {
+proof fn bins_add_up<N: Sample>(curve: Curve<N>, areas: [N]) {
+  require areas.size <= curve.values.size
+  require every i, area in areas {
+    area.exact()
+      == curve.values[i].exact().times(distance(curve.bins.edges[i], curve.bins.edges[i + 1]))
+  }
+
+  decreases areas.size
+
+  claim exact_sum(areas) == curve.area_of_first(areas.size)
+
+  if areas.size > 0 { bins_add_up(curve, areas[..areas.size - 1]) }
+}
+
+// Whether these are the area and the width of each piece that the curve has been cut into.
+spec fn Curve.is_cut(self, alignment: Alignment, areas: [N], widths: [N]) -> Bool {
   opaque
-  areas.size == bins.count() and widths.size == bins.count() and every k in 0..bins.count() {
-    (low, reached) = (bins.edges[k], nearest_in(bins, k, wavelength))
-    areas[k].exact() == @area_between(low, reached) and widths[k].exact() == distance(low, reached)
-  }
+  count = alignment.bins.count()
+  alignment.pieces.size == count
+    and areas.size == count
+    and widths.size == count
+    and every i, piece in alignment.pieces {
+      (low, high) = (alignment.bins.edges[i], alignment.bins.edges[i + 1])
+      0 <= piece.other < @values.size
+        and @bins.encloses(piece.other, low, high)
+        and widths[i].exact() == distance(low, high)
+        and areas[i].exact() == @values[piece.other].exact().times(distance(low, high))
+    }
 }
 
-spec fn nearest_in(bins: Bins, index: Int, wavelength: F64) -> F64 {
-  require 0 <= index < bins.count()
-
-  if wavelength <= bins.edges[index] { return bins.edges[index] }
-  if wavelength >= bins.edges[index + 1] { bins.edges[index + 1] } else { wavelength }
-}
-
-proof fn nothing_gathered<N: Sample>(
+proof fn pieces_add_up<N: Sample>(
   curve: Curve<N>,
-  bins: Bins,
+  alignment: Alignment,
   areas: [N],
   widths: [N],
-  start: F64,
+  start: Int,
+  end: Int,
 ) {
-  require start == bins.edges[0], areas.size == bins.count(), widths.size == bins.count()
-  require every k in 0..bins.count() {
-    areas[k].exact() == ratio(0, 1) and widths[k].exact() == ratio(0, 1)
-  }
+  require curve.is_cut(alignment, areas, widths), 0 <= start <= end <= alignment.bins.count()
+  require end <= areas.size, end <= widths.size
+  decreases end
 
-  claim curve.is_gathered(bins, areas, widths, start)
+  spec cuts = alignment.bins.edges
 
-  prove every k in 0..bins.count() {
-    edge = bins.edges[k]
-    curve.area_between(edge, edge) == ratio(0, 1) and distance(edge, edge) == ratio(0, 1)
-  } by {
-    zero_laws(curve.area_below(bins.edges[k]))
-    zero_laws(decimal(bins.edges[k]))
+  claim exact_sum(areas[start..end]) == curve.area_between(cuts[start], cuts[end])
+  claim exact_sum(widths[start..end]) == distance(cuts[start], cuts[end])
+
+  if start == end {
+    zero_laws(curve.area_below(cuts[start]))
+    zero_laws(decimal(cuts[start]))
+  } else {
+    pieces_add_up(curve, alignment, areas, widths, start, end - 1)
+    area_grows(curve, alignment.pieces[end - 1].other, cuts[start], cuts[end - 1], cuts[end])
   }
 }
 
-// `before` and `after` are the areas and the widths.
-proof fn piece_gathered<N: Sample>(
+proof fn mean_of_pieces<N: Sample>(
   curve: Curve<N>,
-  bins: Bins,
-  piece: Piece,
-  from: F64,
-  to: F64,
-  before: (List<N>, List<N>),
-  after: (List<N>, List<N>),
-) {
-  spec own = piece.own
-
-  require 0 <= own < bins.count(), 0 <= piece.other < curve.values.size, from < to
-  require bins.encloses(own, from, to), curve.bins.encloses(piece.other, from, to)
-  require before.0.size == bins.count(), before.1.size == bins.count()
-  require after.0.size == bins.count(), after.1.size == bins.count()
-  require curve.is_gathered(bins, before.0, before.1, from)
-  require after.0[own].exact()
-    == before.0[own].exact().plus(curve.values[piece.other].exact().times(distance(from, to)))
-  require after.1[own].exact() == before.1[own].exact().plus(distance(from, to))
-  require every k in 0..bins.count() {
-    k == own or (identical(after.0[k], before.0[k]) and identical(after.1[k], before.1[k]))
-  }
-
-  claim curve.is_gathered(bins, after.0, after.1, to)
-
-  area_grows(
-    curve,
-    piece.other,
-    bins.edges[own],
-    nearest_in(bins, own, from),
-    nearest_in(bins, own, to),
-  )
-  prove every k in 0..bins.count() {
-    k == own or identical(nearest_in(bins, k, from), nearest_in(bins, k, to))
-  }
-}
-
-proof fn all_gathered<N: Sample>(
-  source: Curve<N>,
-  curve: Curve<N>,
+  alignment: Alignment,
   areas: [N],
   widths: [N],
-  end: F64,
+  start: Int,
+  end: Int,
+  mean: N,
 ) {
-  require curve.range() == source.range(), end == curve.range().high
-  require areas.size == curve.values.size, widths.size == curve.values.size
-  require source.is_gathered(curve.bins, areas, widths, end)
-  require every k, value in curve.values {
-    value.exact().times(widths[k].exact()) == areas[k].exact()
+  require curve.is_cut(alignment, areas, widths), 0 <= start < end <= alignment.bins.count()
+  require end <= areas.size, end <= widths.size
+  require if end == start + 1 {
+    mean.exact().times(widths[start].exact()) == areas[start].exact()
+  } else {
+    mean.exact().times(exact_sum(widths[start..end])) == exact_sum(areas[start..end])
   }
 
-  claim curve.has_shares_of(source)
-  claim curve.exact_area() == source.exact_area() by {
-    shares_add_up(curve, source, curve.values.size)
-  }
+  claim curve.has_mean(mean, alignment.bins.edges[start], alignment.bins.edges[end])
+
+  pieces_add_up(curve, alignment, areas, widths, start, end)
+  zero_laws(areas[start].exact())
+  zero_laws(widths[start].exact())
+}
+
+proof fn equal_wavelengths<N: Sample>(curve: Curve<N>, first: F64, second: F64) {
+  require first == second
+
+  claim decimal(first) == decimal(second) and curve.area_below(first) == curve.area_below(second)
+
+  equal_floats(first, second)
 }
 
 // A bin's top edge belongs to the next bin, but gives the same area either way.

@@ -108,7 +108,7 @@ pub proof fn equal_floats(x: F64, y: F64) {
 
 pub proof fn zero_laws(x: Ratio) {
   claim x.minus(x) == ratio(0, 1)
-  claim x.plus(ratio(0, 1)) == x
+  claim x.plus(ratio(0, 1)) == x and ratio(0, 1).plus(x) == x
   claim x.times(ratio(0, 1)) == ratio(0, 1)
 
   is_its_own_ratio(x)

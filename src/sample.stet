@@ -1,8 +1,10 @@
 // The numbers that a curve can hold: F64s, which are fast, or Fractions, which are exact.
 
+part sum
+
 import ./fraction { Fraction }
 import ./problem { Problem }
-import ./ratio { Ratio, decimal, ratio }
+import ./ratio { Ratio, decimal, plus_regroups, ratio, zero_laws }
 
 pub trait Sample: Owned + Copy {
   zero() -> Self uses nothing
