@@ -7,21 +7,16 @@ pub fn Curve.area(self) -> N fails Problem {
   claim if succeeds { result.is_finite() } else { fails :overflow }
   claim if N.is_exact() { succeeds and result.exact() == @exact_area() }
 
-  areas = List.filled_by(@values.size, i => @values[i].mul(width<N>(@bins.bin(i))))
-  proof if N.is_exact() { bins_add_up(self, areas) }
-  finite(sum_by_halves(areas))
+  widths = widths_of<N>(@bins)
+  proof if N.is_exact() { bins_add_up(self, widths) }
+  finite(N.weighted_sum(@values, widths))
 }
 
 // Returns the area of a curve that was worked out from `unrounded` curves of N. Each bin keeps the
 // width that it has in N. `area` would take the gap between its edges' decimals, which for a narrow
 // bin isn't the width that its energy was spread over.
 internal fn unrounded_area<N: Sample>(curve: Curve<Fraction>) -> Fraction {
-  var total = Fraction(0)
-  for i, value in curve.values {
-    total = total.add(value.mul(as_fraction(width<N>(curve.bins.bin(i)))))
-  }
-
-  total
+  Fraction.weighted_sum(curve.values, widths_of<N>(curve.bins).map(each => as_fraction(each)))
 }
 
 // Moves the curve to other bins, and keeps its area. Each new bin gets the curve's mean over it.
@@ -36,9 +31,9 @@ pub fn Curve.rebinned(self, bins: Bins) -> Curve<N> fails Problem {
 
   alignment = bins.align(@bins)
   (cuts, pieces) = (alignment.bins.edges[..], alignment.pieces[..])
-  widths = List.filled_by(pieces.size, i => width<N>(alignment.bins.bin(i)))
-  areas = List.filled_by(pieces.size, i => @values[pieces[i].other].mul(widths[i]))
-  prove if N.is_exact() { @is_cut(alignment, areas, widths) }
+  (values, widths) = (pieces.map(piece => @values[piece.other]), widths_of<N>(alignment.bins))
+  ones = List.filled(pieces.size, N.one())
+  prove if N.is_exact() { @is_cut(alignment, values, widths) }
 
   // The next new bin begins with the piece at `start`.
   var means = List<N>(), start = 0
@@ -58,15 +53,16 @@ pub fn Curve.rebinned(self, bins: Bins) -> Curve<N> fails Problem {
     // added up just as the areas are, so that both round alike, and a mean of floats that are at
     // most 1 can't come out above 1.
     mean = if start == i {
-      @values[piece.other]
+      values[i]
     } else {
-      sum_by_halves(areas[start..end]).div(finite(sum_by_halves(widths[start..end])))
+      total_width = finite(N.weighted_sum(ones[start..end], widths[start..end]))
+      N.weighted_sum(values[start..end], widths[start..end]).div(total_width)
     }
 
     prove if N.is_exact() {
       @has_mean(mean, bins.edges[piece.own], bins.edges[piece.own + 1])
     } by {
-      mean_of_pieces(self, alignment, areas, widths, start, end, mean)
+      pieces_add_up(self, alignment, values, ones, widths, start, end)
       equal_wavelengths(self, cuts[start], bins.edges[piece.own])
       equal_wavelengths(self, cuts[end], bins.edges[piece.own + 1])
     }
@@ -83,6 +79,10 @@ pub fn Curve.rebinned(self, bins: Bins) -> Curve<N> fails Problem {
 // Divides each value by the width of its bin.
 internal fn Curve.per_nanometer(self) -> Curve<N> fails Problem {
   Curve.computed(@bins, List.filled_by(@values.size, i => @values[i].div(width<N>(@bins.bin(i)))))
+}
+
+fn widths_of<N: Sample>(bins: Bins) -> List<N> {
+  List.filled_by(bins.count(), i => width<N>(bins.bin(i)))
 }
 
 // The ends are converted before they're subtracted, so that for fractions the widths of a range's

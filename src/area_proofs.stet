@@ -2,84 +2,65 @@
 
 part of curve
 
-proof fn bins_add_up<N: Sample>(curve: Curve<N>, areas: [N]) {
-  require areas.size <= curve.values.size
-  require every i, area in areas {
-    area.exact()
-      == curve.values[i].exact().times(distance(curve.bins.edges[i], curve.bins.edges[i + 1]))
+proof fn bins_add_up<N: Sample>(curve: Curve<N>, widths: [N]) {
+  require widths.size <= curve.values.size
+  require every i in 0..widths.size {
+    widths[i].exact() == distance(curve.bins.edges[i], curve.bins.edges[i + 1])
   }
 
-  decreases areas.size
+  decreases widths.size
 
-  claim exact_sum(areas) == curve.area_of_first(areas.size)
+  claim exact_sum(curve.values[..widths.size], widths) == curve.area_of_first(widths.size)
 
-  if areas.size > 0 { bins_add_up(curve, areas[..areas.size - 1]) }
+  if widths.size > 0 { bins_add_up(curve, widths[..widths.size - 1]) }
 }
 
-// Whether these are the area and the width of each piece that the curve has been cut into.
-spec fn Curve.is_cut(self, alignment: Alignment, areas: [N], widths: [N]) -> Bool {
+// Whether these are the value and the width of each piece that the curve has been cut into.
+spec fn Curve.is_cut(self, alignment: Alignment, values: [N], widths: [N]) -> Bool {
   opaque
   count = alignment.bins.count()
   alignment.pieces.size == count
-    and areas.size == count
+    and values.size == count
     and widths.size == count
     and every i, piece in alignment.pieces {
       (low, high) = (alignment.bins.edges[i], alignment.bins.edges[i + 1])
       0 <= piece.other < @values.size
         and @bins.encloses(piece.other, low, high)
         and widths[i].exact() == distance(low, high)
-        and areas[i].exact() == @values[piece.other].exact().times(distance(low, high))
+        and values[i].exact() == @values[piece.other].exact()
     }
 }
 
 proof fn pieces_add_up<N: Sample>(
   curve: Curve<N>,
   alignment: Alignment,
-  areas: [N],
+  values: [N],
+  ones: [N],
   widths: [N],
   start: Int,
   end: Int,
 ) {
-  require curve.is_cut(alignment, areas, widths), 0 <= start <= end <= alignment.bins.count()
-  require end <= areas.size, end <= widths.size
+  require curve.is_cut(alignment, values, widths), 0 <= start <= end <= alignment.bins.count()
+  require end <= values.size, end <= ones.size, end <= widths.size
+  require every one in ones { one.exact() == ratio(1, 1) }
   decreases end
 
   spec cuts = alignment.bins.edges
 
-  claim exact_sum(areas[start..end]) == curve.area_between(cuts[start], cuts[end])
-  claim exact_sum(widths[start..end]) == distance(cuts[start], cuts[end])
+  claim exact_sum(values[start..end], widths[start..end])
+    == curve.area_between(cuts[start], cuts[end])
+  claim exact_sum(ones[start..end], widths[start..end]) == distance(cuts[start], cuts[end])
+  claim if end == start + 1 { curve.has_mean(values[start], cuts[start], cuts[end]) }
 
-  if start == end {
-    zero_laws(curve.area_below(cuts[start]))
-    zero_laws(decimal(cuts[start]))
-  } else {
-    pieces_add_up(curve, alignment, areas, widths, start, end - 1)
-    area_grows(curve, alignment.pieces[end - 1].other, cuts[start], cuts[end - 1], cuts[end])
+  zero_laws(curve.area_below(cuts[start]))
+  zero_laws(decimal(cuts[start]))
+  if start < end {
+    last = end - 1
+    pieces_add_up(curve, alignment, values, ones, widths, start, last)
+    area_grows(curve, alignment.pieces[last].other, cuts[start], cuts[last], cuts[end])
+    zero_laws(values[last].exact().times(widths[last].exact()))
+    one_changes_nothing(widths[last].exact())
   }
-}
-
-proof fn mean_of_pieces<N: Sample>(
-  curve: Curve<N>,
-  alignment: Alignment,
-  areas: [N],
-  widths: [N],
-  start: Int,
-  end: Int,
-  mean: N,
-) {
-  require curve.is_cut(alignment, areas, widths), 0 <= start < end <= alignment.bins.count()
-  require end <= areas.size, end <= widths.size
-  require if end == start + 1 {
-    mean.exact().times(widths[start].exact()) == areas[start].exact()
-  } else {
-    mean.exact().times(exact_sum(widths[start..end])) == exact_sum(areas[start..end])
-  }
-
-  claim curve.has_mean(mean, alignment.bins.edges[start], alignment.bins.edges[end])
-
-  pieces_add_up(curve, alignment, areas, widths, start, end)
-  zero_laws(areas[start].exact())
-  zero_laws(widths[start].exact())
 }
 
 proof fn equal_wavelengths<N: Sample>(curve: Curve<N>, first: F64, second: F64) {

@@ -43,9 +43,10 @@ pub fn Fraction.from_integers(numerator: Integer, denominator: Integer) -> Fract
   Fraction { numerator: without(numerator, factor), denominator: without(denominator, factor) }
 }
 
-fn without(number: Integer, factor: Integer) -> Integer {
+internal fn without(number: Integer, factor: Integer) -> Integer {
   claim result.value() * factor.value() == number.value()
 
+  if factor.to_int() == 1 { return number }
   division = number.div_rem_floor(factor) else panic("a common factor isn't zero")
   if not division.remainder.is_zero() { panic("a common factor leaves no remainder") }
   division.quotient
@@ -187,7 +188,7 @@ internal spec fn Fraction.top(self) -> Int { @numerator.value() }
 internal spec fn Fraction.bottom(self) -> Int { @denominator.value() }
 
 // Whether this fraction's value is exactly top / bottom.
-spec fn Fraction.is_ratio(self, top: Int, bottom: Int) -> Bool {
+internal spec fn Fraction.is_ratio(self, top: Int, bottom: Int) -> Bool {
   @top() * bottom == top * @bottom()
 }
 

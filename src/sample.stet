@@ -2,9 +2,10 @@
 
 part sum
 
-import ./fraction { Fraction }
+import big { Integer }
+import ./fraction { Fraction, without }
 import ./problem { Problem }
-import ./ratio { Ratio, decimal, plus_regroups, ratio, zero_laws }
+import ./ratio { Ratio, arithmetic, decimal, plus_regroups, ratio, same_ratio, zero_laws }
 
 pub trait Sample: Owned + Copy {
   zero() -> Self uses nothing
@@ -12,6 +13,7 @@ pub trait Sample: Owned + Copy {
     claim if Self.is_exact() { result.exact() == ratio(0, 1) }
 
   one() -> Self uses nothing
+    claim if Self.is_exact() { result.exact() == ratio(1, 1) }
 
   from_float(number: F64) -> Self? uses nothing
     claim if result is some(sample) { sample.is_finite() }
@@ -34,6 +36,15 @@ pub trait Sample: Owned + Copy {
 
   add(self, other: Self) -> Self uses nothing
     claim if Self.is_exact() { result.exact() == @exact().plus(other.exact()) }
+
+  // The sum of each value times its weight.
+  weighted_sum(values: [Self], weights: [Self]) -> Self uses nothing {
+    require values.size == weights.size
+
+    claim if Self.is_exact() { result.exact() == exact_sum(values, weights) }
+
+    sum_by_halves(values, weights)
+  }
 
   sub(self, other: Self) -> Self uses nothing
     claim if Self.is_exact() { result.exact() == @exact().minus(other.exact()) }
@@ -118,6 +129,10 @@ pub Fraction is Sample {
   fn is_zero(self) -> Bool { @is_zero() }
   fn is_finite(self) -> Bool { true }
   fn is_at_most(self, other: Fraction) -> Bool { @is_at_most(other) }
+
+  fn weighted_sum(values: [Fraction], weights: [Fraction]) -> Fraction {
+    sum_of_fractions(values, weights)
+  }
 
   spec fn never_exceeds(self, other: Fraction) -> Bool {
     opaque
