@@ -20,10 +20,6 @@ pub Colorimeter is Equal
 
 pub data Xyz<N: Sample = F64> { x: N, y: N, z: N }
 
-// The responses to a surface and to a perfect white, under one light. They're fractions even for
-// curves of floats, so that no ratio of them underflows or overflows on the way to an answer.
-data Reading { surface: Xyz<Fraction>, white: Xyz<Fraction> }
-
 // Takes an observer whose channels are X, Y and Z, in that order, and are nowhere negative.
 pub fn Colorimeter.new(take observer: Observer<N>) -> Colorimeter<N> fails Problem {
   claim succeeds
@@ -60,7 +56,7 @@ pub fn Colorimeter.xyz(
       }
   }
 
-  Reading { surface: seen, white } = @read(surface, light, extension)
+  (seen, white) = (@read(surface, light, extension), @read_white(light, extension))
   if white.y.is_zero() { fail :unlit(:y, :only) }
   Xyz {
     x: percent<N>(seen.x, white.y),
@@ -72,7 +68,11 @@ pub fn Colorimeter.xyz(
 // Returns the XYZ of a perfect white under a light.
 pub fn Colorimeter.white_point(self, light: Light<N>, extension: Extension? = none) -> Xyz<N>
     fails Problem {
-  @xyz(Surface(Curve.flat(@observer.range(), N.one())), light, extension)
+  @xyz(@white(), light, extension)
+}
+
+fn Colorimeter.white(self) -> Surface<N> {
+  Surface(Curve.flat(@observer.range(), N.one())) catch _ { panic("1 is a share") }
 }
 
 // Returns a surface's color under a light, against that light's white point. The light has to reach
@@ -120,17 +120,19 @@ fn Colorimeter.shares(
     }
   }
 
-  Reading { surface: seen, white } = @read(surface, light, extension)
+  light.density.check_reaches(@observer.range(), extension)
+  fitted = surface.reflectance.over(@observer.range(), extension)
+  white = @read_white(light, extension)
   if first_zero(white) is some(channel) { fail :unlit(channel, which) }
 
-  // A gray needs no division, so it's exactly neutral and equally light, however many bins round.
-  fitted = surface.reflectance.over(@observer.range(), extension)
+  // A gray needs no reading, so it's exactly neutral and equally light, however many bins round.
   values = fitted.values
   prove every i, value in values { identical(value, fitted.level(fitted.bins.edges[i], none)) }
   if values.all(value => value.is_at_most(values[0]) and values[0].is_at_most(value)) {
     return gray(values[0])
   }
 
+  seen = @read(surface, light, extension)
   Xyz { x: seen.x.div(white.x), y: seen.y.div(white.y), z: seen.z.div(white.z) }
 }
 
@@ -164,8 +166,14 @@ fn rounded<N: Sample>(exact: Fraction) -> N fails Problem {
   N.from_fraction(exact) else fail :overflow
 }
 
-fn Colorimeter.read(self, surface: Surface<N>, light: Light<N>, extension: Extension?) -> Reading
-    fails Problem {
+// Returns a surface's responses. They're fractions even for curves of floats, so that no ratio of
+// them underflows or overflows on the way to an answer.
+fn Colorimeter.read(
+  self,
+  surface: Surface<N>,
+  light: Light<N>,
+  extension: Extension?,
+) -> Xyz<Fraction> fails Problem {
   claim (fails :uncovered(_, _)) == @needs_a_guess(surface, light, extension)
   claim if fails {
     fails :uncovered(_, _) or (fails :overflow and not N.is_exact())
@@ -173,18 +181,48 @@ fn Colorimeter.read(self, surface: Surface<N>, light: Light<N>, extension: Exten
 
   claim if N.is_exact() and succeeds {
     @observer.surface_response(surface, light, extension) returns seen
-      and @observer.response(light, extension) returns white
-      and identical(result, Reading { surface: as_fractions(seen), white: as_fractions(white) })
+      and identical(result, as_fractions(seen))
   }
 
-  seen = @observer.surface_response(surface, light, extension)
-  white = @observer.response(light, extension)
+  @without_underflow(
+    @observer.surface_response(surface, light, extension),
+    surface,
+    light,
+    extension,
+  )
+}
 
-  // White's responses are no smaller, so they're faint only if the surface's are.
+// The same for a perfect white.
+fn Colorimeter.read_white(self, light: Light<N>, extension: Extension?) -> Xyz<Fraction>
+    fails Problem {
+  claim (fails :uncovered(_, _)) == (extension is none and not @observer.is_inside(light.range()))
+  claim if fails {
+    fails :uncovered(_, _) or (fails :overflow and not N.is_exact())
+  }
+
+  claim if N.is_exact() and succeeds {
+    @observer.response(light, extension) returns white and identical(result, as_fractions(white))
+  }
+
+  @without_underflow(@observer.response(light, extension), @white(), light, extension)
+}
+
+// Takes a surface's responses, and works them out again in fractions if they may have lost digits.
+fn Colorimeter.without_underflow(
+  self,
+  responses: [N],
+  surface: Surface<N>,
+  light: Light<N>,
+  extension: Extension?,
+) -> Xyz<Fraction> {
+  require responses.size == 3
+
+  claim if N.is_exact() { identical(result, as_fractions(responses)) }
+
   if not Channel.all.any(
-    channel => is_faint(seen[Int(channel)], @observer.channels[Int(channel)])
+    channel => is_faint(responses[Int(channel)], @observer.channels[Int(channel)])
   ) {
-    return Reading { surface: as_fractions(seen), white: as_fractions(white) }
+    return as_fractions(responses)
   }
 
   @read_unrounded(surface, light, extension) catch _ {
@@ -197,15 +235,12 @@ fn Colorimeter.read_unrounded(
   surface: Surface<N>,
   light: Light<N>,
   extension: Extension?,
-) -> Reading fails Problem {
-  falling = light.density.unrounded().over(@observer.range(), extension)
-  reflected = falling.product(surface.reflectance.unrounded(), extension)
-  Reading { surface: @unrounded_responses(reflected), white: @unrounded_responses(falling) }
-}
-
-fn Colorimeter.unrounded_responses(self, density: Curve<Fraction>) -> Xyz<Fraction> fails Problem {
+) -> Xyz<Fraction> fails Problem {
+  reflected = light.density.unrounded()
+    .over(@observer.range(), extension)
+    .product(surface.reflectance.unrounded(), extension)
   as_fractions(@observer.channels.map(channel => {
-    unrounded_area<N>(channel.unrounded().product(density, none))
+    unrounded_area<N>(channel.unrounded().product(reflected, none))
   }))
 }
 

@@ -61,6 +61,10 @@ internal fn Curve.check_shares(self) fails Problem {
   if @values.find_where(value => not is_share(value)) is some(i) { fail :above_one(@bins.bin(i)) }
 }
 
+internal fn Curve.check_reaches(self, range: Range, extension: Extension?) fails Problem {
+  if extension is none and not @range().covers(range) { fail :uncovered(range, @range()) }
+}
+
 // Returns the first bin whose value is zero.
 internal fn Curve.first_zero(self) -> Range? {
   @bins.bin(try @values.find_where(value => value.is_zero()))
@@ -144,10 +148,7 @@ fn align<N: Sample>(bins: Bins, other: Curve<N>, extension: Extension?) -> Align
     }
   }
 
-  if extension is none and not other.range().covers(bins.range()) {
-    fail :uncovered(bins.range(), other.range())
-  }
-
+  other.check_reaches(bins.range(), extension)
   bins.align(other.bins)
 }
 
