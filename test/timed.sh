@@ -4,6 +4,6 @@ set -e
 folder=$(mktemp -d)
 trap 'rm -rf "$folder"' EXIT
 for name in exact_lamp; do
-  stet build "test/timed/$name.stet" -o "$folder/$name"
+  stet build "bench/$name.stet" -o "$folder/$name"
   "$folder/$name"
 done

@@ -1,4 +1,4 @@
-// What the scripts that time a spectrometer's lamps share.
+// What the programs that time a spectrometer's lamps share.
 
 import spectra { Bins, Problem }
 
