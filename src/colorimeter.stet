@@ -219,14 +219,17 @@ fn Colorimeter.without_underflow(
 
   claim if N.is_exact() { identical(result, as_fractions(responses)) }
 
-  if not Channel.all.any(
-    channel => is_faint(responses[Int(channel)], @observer.channels[Int(channel)])
-  ) {
-    return as_fractions(responses)
-  }
-
-  @read_unrounded(surface, light, extension) catch _ {
-    panic("fractions accept the curves that floats did, and can't overflow")
+  {
+    if Channel.all.any(name => {
+      channel = @observer.channels[Int(name)]
+      is_faint(responses[Int(name)], channel) and is_seen(channel, surface, light, extension)
+    }) {
+      @read_unrounded(surface, light, extension)
+    } else {
+      as_fractions(responses)
+    }
+  } catch _ {
+    panic("these curves have given a response, and fractions can't overflow")
   }
 }
 
@@ -255,6 +258,20 @@ fn is_faint<N: Sample>(response: N, channel: Curve<N>) -> Bool {
   }
 
   response.is_tiny() or response.div(width<N>(channel.range())).div(peak).is_tiny()
+}
+
+// Whether the surface reflects any light where the channel is sensitive. If not, a response of zero
+// is exact.
+fn is_seen<N: Sample>(
+  channel: Curve<N>,
+  surface: Surface<N>,
+  light: Light<N>,
+  extension: Extension?,
+) -> Bool fails Problem {
+  not channel
+    .masked_by(surface.reflectance, extension)
+    .masked_by(light.density, extension)
+    .is_zero()
 }
 
 fn as_fractions<N: Sample>(responses: [N]) -> Xyz<Fraction> {

@@ -153,6 +153,17 @@ test "CIELAB needs a light that reaches every channel, however faintly" {
     < 1e-12
 }
 
+test "a response that's truly zero doesn't hide an underflow in another, or in white's" {
+  measure =
+    Colorimeter(Observer([even<F64>([0.1, 0, 0]), even<F64>([0, 0.1, 0]), even<F64>([0, 0, 0.1])]))
+  var shares: List<F64> = [0.1, 0.3, 0.8], values: List<F64> = [1, 1, 1]
+  shares[each(0..3)] = 0
+  values[each(0..3)] = 5e-324
+  expect measure.lab(paint<F64>(shares), lamp<F64>(values))
+      .delta_e(Lab.from_shares(shares[0], shares[1], shares[2]), Formula.cie76())
+    < 1e-12
+}
+
 test "a refusal names the channel that the light missed" {
   expect meter<F64>().lab(paint<F64>([0.1, 0.3, 0.8]), lamp<F64>([0, 0, 1])) fails problem
     and "{problem}" == "the light doesn't reach the Z channel"

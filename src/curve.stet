@@ -70,6 +70,8 @@ internal fn Curve.first_zero(self) -> Range? {
   @bins.bin(try @values.find_where(value => value.is_zero()))
 }
 
+internal fn Curve.is_zero(self) -> Bool { @values.all(value => value.is_zero()) }
+
 pub fn Curve.range(self) -> Range { @bins.range() }
 
 // Returns none outside the curve's range.
@@ -109,6 +111,14 @@ internal fn Curve.product(self, other: Curve<N>, extension: Extension?) -> Curve
   }
 
   @combine(other, extension, (a, b) => a.mul(b))
+}
+
+// Returns this curve, but zero wherever the other is. Unlike a product, this can't underflow.
+internal fn Curve.masked_by(self, other: Curve<N>, extension: Extension?) -> Curve<N>
+    fails Problem {
+  claim if other.reaches(@range(), extension) { succeeds } else { fails :uncovered(_, _) }
+
+  @combine(other, extension, (value, mask) => if mask.is_zero() { N.zero() } else { value })
 }
 
 // Applies `operation` to the two curves' values at every wavelength in this curve's range.

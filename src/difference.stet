@@ -159,11 +159,7 @@ fn may_have_underflowed<N: Sample>(widest: N, channel: Curve<N>, density: Curve<
   claim if N.is_exact() { succeeds and not result }
 
   if not widest.is_tiny() and not widest.div(width<N>(channel.range())).is_tiny() { return false }
-  reaching = channel.combine(density, none, (sensitivity, light) => {
-    if sensitivity.is_zero() { N.zero() } else { light }
-  })
-
-  reaching.values.any(light => not light.is_zero())
+  not channel.masked_by(density, none).is_zero()
 }
 
 fn rounded<N: Sample>(exact: Fraction) -> N? { N.from_float(try exact.to_float()) }
