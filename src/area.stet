@@ -41,6 +41,8 @@ pub fn Curve.rebinned(self, bins: Bins) -> Curve<N> fails Problem {
     invariant 0 <= start <= i and means.size <= bins.count()
     invariant cuts[start] == bins.edges[means.size]
     invariant start == i or (means.size < bins.count() and cuts[i] < bins.edges[means.size + 1])
+
+    // Each new bin so far has the area that the curve has there.
     invariant if N.is_exact() {
       every k, mean in means { @has_mean(mean, bins.edges[k], bins.edges[k + 1]) }
     }

@@ -67,8 +67,6 @@ proof fn equal_wavelengths<N: Sample>(curve: Curve<N>, first: F64, second: F64) 
   require first == second
 
   claim decimal(first) == decimal(second) and curve.area_below(first) == curve.area_below(second)
-
-  equal_floats(first, second)
 }
 
 // A bin's top edge belongs to the next bin, but gives the same area either way.

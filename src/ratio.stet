@@ -116,12 +116,7 @@ pub proof fn zero_laws(x: Ratio) {
   same_ratio(0, x.bottom * x.bottom, 0, 1)
 }
 
-pub proof fn one_changes_nothing(x: Ratio) {
-  claim ratio(1, 1).times(x) == x
-
-  is_its_own_ratio(x)
-  arithmetic(1, 1, x.top, x.bottom)
-}
+pub proof fn one_changes_nothing(x: Ratio) { claim ratio(1, 1).times(x) == x }
 
 pub proof fn plus_regroups(x: Ratio, y: Ratio, z: Ratio) {
   claim x.plus(y).plus(z) == x.plus(y.plus(z))
