@@ -60,3 +60,9 @@ test "cutting a light changes no color, even if a piece's energy is too small fo
   expect meter<F64>().lab(orange, cut).delta_e(meter<F64>().lab(orange, whole), Formula.cie76())
     < 1e-12
 }
+
+test "a flat light stays flat on bins that straddle its own, however faint it is" (doublings: u8) {
+  level = (3.0).ldexp(Int(doublings) - 1074)
+  light = lamp<F64>(List.filled(30, level)).rebinned(Bins.even(400, 700, 777))
+  expect light.density.values.all(value => value.is_near(level, 1e-15 * level))
+}
