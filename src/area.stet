@@ -51,10 +51,10 @@ pub fn Curve.rebinned(self, bins: Bins) -> Curve<N> fails Problem {
     prove piece.own == means.size
     if cuts[end] < bins.edges[piece.own + 1] { continue }
 
-    // A bin that was only cut keeps its value, even if its area underflows. Otherwise widths are
-    // added up just as the areas are, so that both round alike, and a mean of floats that are at
-    // most 1 can't come out above 1.
-    mean = if start == i {
+    // Where the curve is level, it keeps its value even if its area underflows. Otherwise widths
+    // are added up just as the areas are, so that both round alike, and a mean of floats that are
+    // at most 1 can't come out above 1.
+    mean = if start == i or (values[i].is_tiny() and is_level(values[start..end])) {
       values[i]
     } else {
       total_width = finite(N.weighted_sum(ones[start..end], widths[start..end]))

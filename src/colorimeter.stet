@@ -10,7 +10,7 @@ import ./light { Light }
 import ./observer { Observer }
 import ./problem { Channel, Problem, WhichLight }
 import ./ratio { ratio }
-import ./sample { Sample, as_fraction, is_amount }
+import ./sample { Sample, as_fraction, is_amount, is_level }
 import ./surface { Surface }
 
 pub type Colorimeter<N: Sample = F64> { pub readonly observer: Observer<N> }
@@ -126,11 +126,15 @@ fn Colorimeter.shares(
   if first_zero(white) is some(channel) { fail :unlit(channel, which) }
 
   // A gray needs no reading, so it's exactly neutral and equally light, however many bins round.
-  values = fitted.values
-  prove every i, value in values { identical(value, fitted.level(fitted.bins.edges[i], none)) }
-  if values.all(value => value.is_at_most(values[0]) and values[0].is_at_most(value)) {
-    return gray(values[0])
+  prove every share: N {
+    if is_gray(surface, share, @observer.range(), extension) {
+      every value in fitted.values { identical(value, share) }
+    }
+  } by {
+    gray_is_level(surface, share, fitted, @observer.range(), extension)
   }
+
+  if is_level(fitted.values) { return gray(fitted.values[0]) }
 
   seen = @read(surface, light, extension)
   Xyz { x: seen.x.div(white.x), y: seen.y.div(white.y), z: seen.z.div(white.z) }
@@ -306,5 +310,22 @@ spec fn is_gray<N: Sample>(
     if range.low <= wavelength < range.high {
       identical(surface.reflectance.level(wavelength, extension), share)
     }
+  }
+}
+
+proof fn gray_is_level<N: Sample>(
+  surface: Surface<N>,
+  share: N,
+  fitted: Curve<N>,
+  range: Range,
+  extension: Extension?,
+) {
+  require fitted.is_fitted(surface.reflectance, range, extension)
+  require is_gray(surface, share, range, extension)
+
+  claim every value in fitted.values { identical(value, share) }
+
+  prove every i, value in fitted.values {
+    identical(value, fitted.level(fitted.bins.edges[i], none))
   }
 }

@@ -10,7 +10,7 @@ import ./ratio {
   Ratio, decimal, equal_floats, gaps_add_up, minus_undoes_plus, one_changes_nothing, plus_regroups,
   ratio, times_distributes, zero_laws,
 }
-import ./sample { Sample, as_fraction, exact_sum, finite, is_amount, is_share }
+import ./sample { Sample, as_fraction, exact_sum, finite, is_amount, is_level, is_share }
 
 // The curve is level across each bin, and unknown outside its range.
 pub type Curve<N: Sample = F64> { pub readonly bins: Bins, pub readonly values: List<N> }

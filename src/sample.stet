@@ -149,6 +149,14 @@ pub fn is_amount<N: Sample>(number: N) -> Bool {
 
 pub fn is_share<N: Sample>(number: N) -> Bool { is_amount(number) and number.is_at_most(N.one()) }
 
+pub fn is_level<N: Sample>(values: [N]) -> Bool {
+  claim result == every value in values {
+    value.never_exceeds(values[0]) and values[0].never_exceeds(value)
+  }
+
+  values.all(value => value.is_at_most(values[0]) and values[0].is_at_most(value))
+}
+
 pub fn magnitude<N: Sample>(number: N) -> N {
   claim identical(result, number) or identical(result, N.zero().sub(number))
   claim if number.is_finite() { result.is_finite() and N.zero().never_exceeds(result) }
