@@ -31,9 +31,8 @@ fn main() {
     )
   }
 
-  y = meter.xyz(paint, lamp).y
-  check_in_time("paint's Y", "43.968772", () => to_six_places(y))
-  gray = Surface(Curve.flat(eye.range(), y.div(Fraction(100))))
+  check_in_time("paint's Y", "43.968772", () => to_six_places(meter.xyz(paint, lamp).y))
+  gray = Surface(Curve.flat(eye.range(), meter.xyz(paint, lamp).y.div(Fraction(100))))
   for light in [lamp, unit] {
     check_in_time("gray's CIELAB", "72.207620 0 0", () => describe(meter.lab(gray, light)))
   }
