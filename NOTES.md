@@ -1,7 +1,7 @@
 # Notes
 
 ## Open questions about the spec
-- **What should a glass that passes more than its reflection factor P do?** A measured curve can be a little above a catalog's P. There P × (T / P)^r grows with thickness, and in the end passes 1: with P = 0.92, 0.93 becomes 0.971 at a ratio of 5, and 1.025 at 10. Rule 2 outranks the formula, so a thickness is refused if it would take some bin above 1, and otherwise follows the formula. The alternatives are to cap such a bin at 1 or at P, or to refuse every curve that's above P.
+None.
 
 ## Rules that must always hold
 1. Rebinning a light keeps its total energy: exactly for fractions, and to within rounding for floats.
@@ -15,6 +15,7 @@
 9. ΔE is never negative, is zero for a color and itself, and is the same either way round.
 10. With no reflection factor, or one of 1, a thickness gives exactly each transmittance to the power of the ratio.
 11. Wherever a glass passes just its reflection factor, it passes that at every thickness.
+12. With fractions, energies, responses, XYZ and rebinning are exact.
 
 ## Other rules
 - Wavelengths are finite, rising and not negative. With fractions, an edge means the decimal that it prints as, so 400.1 is 4001/10. With floats it means the very number that the float holds, however faint the light or dark the paint.

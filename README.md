@@ -43,7 +43,7 @@ Each is its own type, so adding a filter to a light doesn't compile.
 | `Colorimeter` | an observer whose channels are X, Y and Z | `xyz`, `white_point`, `lab`, `drifts`, `metamerism_index` |
 | `Lab` | `Lab(lightness, a, b)`, or a colorimeter | `chroma`, `hue`, `delta_e`, `offset_from` |
 
-A curve is level across each bin. Curves are combined by cutting each at the other's edges, so a narrow line is never smeared. Bad input fails with a `Problem`, which prints as a message.
+A curve is level across each bin. Curves are combined by cutting each at the other's edges, so a narrow line is never smeared. Bad input fails with a `Problem`, which prints as a message. [Limits](#limits) has the exceptions.
 
 ## A glass's thickness
 `at_thickness(ratio)` takes all of a filter's loss to be absorption. But a pane's two faces reflect about 8% of the light, however thick it is. So pass the catalog's reflection factor P, the share that gets past both faces, and a transmittance T becomes P × (T / P)^ratio. This is [demo/glass.stet](demo/glass.stet), and what it prints.
@@ -124,7 +124,7 @@ index 4.08
 
 A light has no XYZ unless it reaches Y, and no CIELAB unless it reaches all three channels. The failure is `:unlit(channel, which_light)`, which prints as "light 1 doesn't reach the Z channel". A light counts however faint it is, but one so bright that a response overflows a float fails with `:overflow`.
 
-A color from 80 bins of floats takes about twice as long as a response. If a response is zero or small enough to underflow, it's worked out in fractions, which takes about 1 ms.
+A color of floats takes about twice as long as a response, or 0.3 ms under a light of 4,096 bins, even if the paint reflects nothing in some channel. A response that's small enough to underflow is worked out again in fractions, and then that color takes about 20 ms.
 
 ## Ranges
 A curve is unknown beyond its ends, and a call that needs it there fails with `:uncovered`. To go on, pass an extension as the last argument, as in `eye.response(lamp, :zero)`. `:zero` takes the curve to be zero there, and `:nearest` holds its value at the nearest end. To treat one curve differently from the others, or to crop it, first call `over`, as in `paint.over(eye.range(), :nearest)`.
@@ -141,7 +141,16 @@ fn main() {
 }
 ```
 
-Thickness and pigments need roots, so they give floats. `curve.to_floats()` and `Curve<Fraction>.from_floats(curve)` convert. A surface's response in three channels of 80 bins takes about 10 µs with floats, and 400 µs with fractions. Exact answers can grow long: a response to 3,600 pixels of uneven width has some 30,000 digits, and takes 0.2 s.
+Thickness and pigments need roots, so they give floats. `curve.to_floats()` and `Curve<Fraction>.from_floats(curve)` convert. A surface's response in three channels of 80 bins takes about 10 µs with floats, and 400 µs with fractions. Exact answers can grow long: a response to 3,600 pixels of uneven width has some 30,000 digits, and takes 0.1 s in three channels of 4,000 bins. Once that light is scaled to a response of 100, each of its values is as long. Its energy then takes 0.2 s, a response 2 s, and a CIELAB 4 s.
+
+## Limits
+- **Glass above its reflection factor follows the formula,** so it passes more as it thickens, and a thickness that would add light is refused. A cap would hide a wrong P.
+- **A stack doesn't know its faces.** Its reflection factor is the product of its panes' factors, which you give: for two panes of 0.92, pass 0.8464.
+- **The top edge of a curve has its last bin's value.** So a light that ends at 550 nm still shines there, through a filter that's opaque from 550 nm up. No energy or response is affected.
+- **A fraction's denominator of 0 is the caller's mistake,** and stops the program.
+- **A number type of your own (a `Sample`) isn't supported if it has fewer digits than an F64.** It can get false hues, or stop the program on a narrow bin.
+- **Converting a curve between floats and fractions keeps its values, and not its area.** A float edge and its decimal can be 6e-14 nm apart, which is a few percent of a line 1e-12 nm wide. Make such a line with `from_energies`, in the type that you'll use.
+- **Combining two long fractions in every bin is slow.** Adding two such scaled lights takes about 40 s. So does moving one to 4,000 bins once another light has been added to it. Under one, the XYZ of a gray whose reflectance is as long takes over a minute, though its CIELAB takes 2 s.
 
 ## How sure it is
 **Proved for fractions:**
@@ -193,6 +202,9 @@ Thickness and pigments need roots, so they give floats. `curve.to_floats()` and 
 
 **Only tested,** on examples and generated curves:
 - Areas, rebinning, responses, differences and XYZ of floats are within rounding of the exact ones.
+- Colors, differences and drifts by ΔE are right to within rounding under a line of any width.
+- Cutting a light into as many as 200,000 bins gives no hue to a paint that matches a gray, and changes no color beyond rounding.
+- How long calls take. test/timed.sh runs the programs in bench/.
 - The package's arithmetic on floats is the ordinary kind.
 - Converting between floats and fractions. A thickness of fractions relies on that, and so do CIELAB and a difference under a very faint light.
 - A thickness is within rounding of the exact answer, including for a T of 0 and a T or P under 1e-307, and never fails with `:overflow`. A glass that's nowhere above P is never too thick. With a P of 1, a clear bin stays clear, and a ratio of 0 clears them all.
