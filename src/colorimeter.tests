@@ -1,5 +1,5 @@
 import ./bins { Bins }
-import ./paint_lab { even, flat, lamp, meter, paint, warm }
+import ./fixtures { even, flat, lamp, meter, paint, to_places, warm }
 import ./sketches { Sketch, probes }
 
 fn over(denominator: Int, x: Int, y: Int, z: Int) -> Xyz<Fraction> {
@@ -103,10 +103,6 @@ test "XYZ is refused if a response or the answer overflows" {
   expect lopsided.white_point(flat<F64>()) fails :overflow
 }
 
-fn Lab.to_four_places(self) -> (F64, F64, F64) {
-  (@lightness.round_to(4), @a.round_to(4), @b.round_to(4))
-}
-
 test "CIELAB is the same for floats and fractions, however faint or bright the light" {
   scale = each(1.0, 1e-300, 5e-324, 1e305)
   far_beyond_floats = (try Fraction.from_float(scale)).mul(try Fraction.from_float(scale))
@@ -115,15 +111,15 @@ test "CIELAB is the same for floats and fractions, however faint or bright the l
     meter<Fraction>()
       .lab(paint<Fraction>([0.1, 0.3, 0.8]), warm<Fraction>().scaled(far_beyond_floats)),
   ] {
-    expect color.to_four_places() == (73.8828, 32.4805, 52.7958)
+    expect to_places(color, 4) == (73.8828, 32.4805, 52.7958)
     expect (color.chroma().round_to(4), color.hue().round_to(4)) == (61.9869, 58.3998)
   }
 }
 
 test "grays have the CIE's lightness, on both parts of its curve" {
   (share, lightness) = each((1.0, 100.0), (0.18, 49.4961), (0.005, 4.5165), (0.0, 0.0))
-  expect meter<F64>().lab(paint<F64>([share]), warm<F64>()).to_four_places() == (lightness, 0, 0)
-  expect meter<Fraction>().lab(paint<Fraction>([share]), warm<Fraction>()).to_four_places()
+  expect to_places(meter<F64>().lab(paint<F64>([share]), warm<F64>()), 4) == (lightness, 0, 0)
+  expect to_places(meter<Fraction>().lab(paint<Fraction>([share]), warm<Fraction>()), 4)
     == (lightness, 0, 0)
 }
 
@@ -137,9 +133,13 @@ test "a gray is neutral, and equally light under every light" (source: Sketch, c
   expect color.chroma() == 0 and color.hue() == 0
 }
 
+// A meter whose channels don't overlap.
+fn one_band_each() -> Colorimeter {
+  Colorimeter(Observer([even<F64>([0.1, 0, 0]), even<F64>([0, 0.1, 0]), even<F64>([0, 0, 0.1])]))
+}
+
 test "CIELAB needs a light that reaches every channel, however faintly" {
-  measure =
-    Colorimeter(Observer([even<F64>([0.1, 0, 0]), even<F64>([0, 0.1, 0]), even<F64>([0, 0, 0.1])]))
+  measure = one_band_each()
   (missed, surface) = (each(Channel.all), paint<F64>([0.1, 0.3, 0.8]))
   var values: List<F64> = [1e300, 1e300, 1e300]
   values[Int(missed)] = 0
@@ -154,8 +154,7 @@ test "CIELAB needs a light that reaches every channel, however faintly" {
 }
 
 test "a response that's truly zero doesn't hide an underflow in another, or in white's" {
-  measure =
-    Colorimeter(Observer([even<F64>([0.1, 0, 0]), even<F64>([0, 0.1, 0]), even<F64>([0, 0, 0.1])]))
+  measure = one_band_each()
   var shares: List<F64> = [0.1, 0.3, 0.8], values: List<F64> = [1, 1, 1]
   shares[each(0..3)] = 0
   values[each(0..3)] = 5e-324
@@ -172,8 +171,8 @@ test "a refusal names the channel that the light missed" {
 test "a short curve has no CIELAB until it's extended" {
   (measure, gray, light) = (meter<F64>(), short_gray<F64>(), flat<F64>())
   expect measure.lab(gray, light) fails :uncovered(_, _)
-  expect measure.lab(gray, light, :zero).to_four_places() == (69.4695, -33.6867, -11.3788)
-  expect measure.lab(gray, light, :nearest).to_four_places() == (76.0693, 0, 0)
+  expect to_places(measure.lab(gray, light, :zero), 4) == (69.4695, -33.6867, -11.3788)
+  expect to_places(measure.lab(gray, light, :nearest), 4) == (76.0693, 0, 0)
   expect measure.lab(paint<F64>([0.5]), Light(gray.reflectance)) fails :uncovered(_, _)
 }
 

@@ -1,5 +1,5 @@
 import ./bins { Bins }
-import ./paint_lab { flat, lamp, meter, paint, warm }
+import ./fixtures { flat, lamp, meter, near_metamer, paint, warm }
 import ./sketches { Sketch }
 
 fn tube<N: Sample>() -> Light<N> { lamp<N>([1, 1, 5, 1, 1, 1]) }
@@ -7,10 +7,6 @@ fn others<N: Sample>() -> List<Light<N>> { [warm<N>(), tube<N>(), lamp<N>([1, 1,
 
 fn dark_gray<N: Sample>() -> Surface<N> { paint<N>([0.04]) }
 fn metamer<N: Sample>() -> Surface<N> { paint<N>([0.04, 0.04, 0.03, 0.05, 0.05, 0.03]) }
-
-fn near_metamer<N: Sample>() -> Surface<N> {
-  paint<N>([0.042, 0.042, 0.0315, 0.0525, 0.0525, 0.0315])
-}
 
 fn gray_drifts<N: Sample>(
   lights: [Light<N>],

@@ -1,23 +1,22 @@
 import ./bins { Bins }
+import ./fixtures { even }
 import ./sketches { Sketch, probes }
-
-fn thirds(blue: F64, green: F64, red: F64) -> Curve {
-  Curve(Bins.even(400, 700, 3), [blue, green, red])
-}
 
 fn gray(absorption: F64, scattering: F64) -> Pigment {
   Pigment(Curve.flat(Range(400, 700), absorption), Curve.flat(Range(400, 700), scattering))
 }
 
 test "a pigment's curves can't be negative, or differ in range" {
-  expect Pigment(thirds(1, -1, 1), thirds(1, 1, 1)) fails :negative(_)
-  expect Pigment(thirds(1, 1, 1), thirds(1, -1, 1)) fails :negative(_)
-  expect Pigment(thirds(1, 1, 1), Curve.flat(Range(400, 600), 1.0)) fails :different_range(_, _)
+  expect Pigment(even<F64>([1, -1, 1]), even<F64>([1, 1, 1])) fails :negative(_)
+  expect Pigment(even<F64>([1, 1, 1]), even<F64>([1, -1, 1])) fails :negative(_)
+  expect Pigment(even<F64>([1, 1, 1]), Curve.flat(Range(400, 600), 1.0)) fails :different_range(
+    _, _,
+  )
 }
 
 test "blue and yellow paint make green, where their mean would be gray" {
-  blue = Pigment.from_surface(Surface(thirds(0.9, 0.5, 0.1)))
-  yellow = Pigment.from_surface(Surface(thirds(0.1, 0.5, 0.9)))
+  blue = Pigment.from_surface(Surface(even<F64>([0.9, 0.5, 0.1])))
+  yellow = Pigment.from_surface(Surface(even<F64>([0.1, 0.5, 0.9])))
   mixed = Pigment.blend([(blue, 1), (yellow, 1)]).opaque().reflectance.values
   expect mixed[0].is_near(0.1699, 1e-4) and mixed[1].is_near(0.5, 1e-15) and mixed[2] == mixed[0]
 }
@@ -48,9 +47,9 @@ test "pigments of different ranges only blend when they're extended" {
 }
 
 test "what the model has no answer for is refused" {
-  expect Pigment.from_surface(Surface(thirds(0.5, 0, 0.5))) fails :perfect_black(bin)
+  expect Pigment.from_surface(Surface(even<F64>([0.5, 0, 0.5]))) fails :perfect_black(bin)
     and bin == Range(500, 600)
-  expect Pigment(thirds(1, 0, 0), thirds(0, 1, 0)).opaque() fails :transparent(bin)
+  expect Pigment(even<F64>([1, 0, 0]), even<F64>([0, 1, 0])).opaque() fails :transparent(bin)
     and bin == Range(600, 700)
 }
 
@@ -82,7 +81,7 @@ test "a blend's reflectance solves the model's equation at every wavelength" (
 }
 
 test "a glaze that doesn't scatter filters the light on its way in and out" {
-  glaze = Pigment(thirds(0, 1, 2), Curve(Bins([400, 450, 700]), [0.0, 0.0]))
+  glaze = Pigment(even<F64>([0, 1, 2]), Curve(Bins([400, 450, 700]), [0.0, 0.0]))
   coated = glaze.coat_on(Surface(Curve(Bins([400, 550, 700]), [1.0, 0.5])), 0.25).reflectance
   expect coated.bins == Bins([400, 450, 500, 550, 600, 700])
   twice = F64(-0.5).exp()

@@ -4,6 +4,7 @@ import spectra {
   Bins, Colorimeter, Curve, Filter, Formula, Fraction, Lab, Light, Observer, Pigment, Range,
   Surface,
 }
+import /src/fixtures { as_share }
 
 // Returns none if the floats don't have two wavelengths among them.
 fn bins_from(floats: [F64]) -> Bins? {
@@ -23,7 +24,7 @@ fn Wild.amounts(self) -> Curve {
 
 fn Wild.shares(self) -> Curve {
   amounts = @amounts()
-  Curve(amounts.bins, amounts.values.map(value => if value > 1 { 1 / value } else { value }))
+  Curve(amounts.bins, amounts.values.map(value => as_share(value)))
 }
 
 fn recut(range: Range, cuts: [F64]) -> Bins {
@@ -97,32 +98,42 @@ test "no curve makes a colorimeter panic, or give a color beyond white" (
 const most_halvings = 1074
 
 type Halvings = Int where 0 <= it <= 2 * most_halvings
-data Band { sensitivity: i8, density: u8, first: u8, second: u8, eye_halvings: Halvings }
+
+// Dims three stripes of a spectrum. Each is halved as often in all, but splits that its own way
+// between the eye and the light, so either can be strong where the other is weak.
+data Dimming { halvings: Halvings, splits: [Halvings; 3] }
+
+fn Dimming.in_eye(self, stripe: Int) -> Int {
+  Int(@splits[stripe]).clamp(max(0, @halvings - most_halvings), min(@halvings, most_halvings))
+}
+
+fn Dimming.channel(self, bins: Bins, sensitivities: [F64]) -> Curve {
+  Curve(bins, List.filled_by(3, i => sensitivities[i].ldexp(-@in_eye(i))))
+}
+
+fn Dimming.light(self, bins: Bins, densities: [F64]) -> Light {
+  Light(Curve(bins, List.filled_by(3, i => densities[i].ldexp(@in_eye(i) - @halvings))))
+}
+
+// Narrow bins can make an area underflow, and wide ones can hide that its values did.
+fn stripes_of_any_width() -> Bins { Bins.even(0, each(3e-300, 300.0, 3e300), 3) }
+
+data PairStripe { sensitivity: i8, density: u8, first: u8, second: u8 }
 
 test "a difference is the same however faint the light, or insensitive the eye" (
-  bands: [Band; 3],
-  halvings: Halvings,
+  stripes: [PairStripe; 3],
+  dimming: Dimming,
 ) {
-  // Each band is halved as often in all, but splits that its own way between the eye and the light,
-  // so either can be strong where the other is weak.
-  var sensitivities = List<F64>(), densities = List<F64>()
-  for band in bands {
-    in_eye =
-      Int(band.eye_halvings).clamp(max(0, halvings - most_halvings), min(halvings, most_halvings))
-    sensitivities.push(F64(band.sensitivity).ldexp(-in_eye))
-    densities.push(F64(band.density).ldexp(in_eye - halvings))
-  }
-
-  // Narrow bins can make an area underflow, and wide ones can hide that its values did.
-  bins = Bins.even(0, each(3e-300, 300.0, 3e300), 3)
-  first = Surface(Curve(bins, bands.map(band => F64(band.first) / 255)))
-  second = Surface(Curve(bins, bands.map(band => F64(band.second) / 255)))
-  (eye, light) = (Observer([Curve(bins, sensitivities)]), Light(Curve(bins, densities)))
+  bins = stripes_of_any_width()
+  first = Surface(Curve(bins, stripes.map(stripe => F64(stripe.first) / 255)))
+  second = Surface(Curve(bins, stripes.map(stripe => F64(stripe.second) / 255)))
+  eye = Observer([dimming.channel(bins, stripes.map(stripe => F64(stripe.sensitivity)))])
+  light = dimming.light(bins, stripes.map(stripe => F64(stripe.density)))
 
   var gap = 0, widest = 0
-  for band in bands {
-    weight = Int(band.sensitivity) * band.density
-    gap += weight * (Int(band.first) - band.second)
+  for stripe in stripes {
+    weight = Int(stripe.sensitivity) * stripe.density
+    gap += weight * (Int(stripe.first) - stripe.second)
     widest += weight.abs() * 255
   }
 
@@ -130,35 +141,22 @@ test "a difference is the same however faint the light, or insensitive the eye" 
   expect eye.difference(first, second, light).is_near(expected, 1e-14)
 }
 
-data Stripe { sensitivities: [u8; 3], density: u8, reflectance: u8, eye_halvings: Halvings }
+data ColorStripe { sensitivities: [u8; 3], density: u8, reflectance: u8 }
 
 test "a color is the same however faint the light, or insensitive the eye" (
-  stripes: [Stripe; 3],
-  halvings: Halvings,
+  stripes: [ColorStripe; 3],
+  drawn: Dimming,
 ) {
-  // As above, each stripe splits the halvings its own way between the eye and the light.
-  in_eye = stripes.map(
-    stripe => Int(stripe.eye_halvings)
-      .clamp(max(0, halvings - most_halvings), min(halvings, most_halvings))
-  )
-  bins = Bins.even(0, each(3e-300, 300.0, 3e300), 3)
+  bins = stripes_of_any_width()
   surface = Surface(Curve(bins, stripes.map(stripe => F64(stripe.reflectance) / 255)))
 
   var colors = List<Lab>(), luminances = List<F64>()
-  for times in [0, 1] {
-    channels = List.filled_by(
-      3,
-      c => Curve(
-        bins,
-        List.filled_by(3, i => (F64(stripes[i].sensitivities[c]) + 1).ldexp(-times * in_eye[i])),
-      ),
-    )
-    light = Light(
-      Curve(
-        bins,
-        List.filled_by(3, i => (F64(stripes[i].density) + 1).ldexp(times * (in_eye[i] - halvings))),
-      )
-    )
+  for dimming in [Dimming { ..drawn, halvings: 0 }, drawn] {
+    channels = List.filled_by(3, c => {
+      dimming.channel(bins, stripes.map(stripe => F64(stripe.sensitivities[c]) + 1))
+    })
+
+    light = dimming.light(bins, stripes.map(stripe => F64(stripe.density) + 1))
     meter = Colorimeter(Observer(channels))
     colors.push(meter.lab(surface, light))
     luminances.push(meter.xyz(surface, light).y)

@@ -1,9 +1,9 @@
 // Changing a glass's thickness, given the share of the light that gets past its faces.
 
 import spectra { Bins, Curve, Filter, Fraction, Light, Range }
+import /src/fixtures { as_share, even }
 
-fn even(values: [F64]) -> Curve { Curve(Bins.even(400, 700, values.size), copy values) }
-fn glass(values: [F64]) -> Filter { Filter(even(values)) }
+fn glass(values: [F64]) -> Filter { Filter(even<F64>(values)) }
 
 fn in_fractions(filter: Filter) -> Filter<Fraction> {
   Filter(Curve<Fraction>.from_floats(filter.transmittance))
@@ -50,7 +50,7 @@ test "a glass keeps its uneven bins" {
 test "a thick pane is an ordinary filter, which doesn't remember its reflection factor" {
   pane = glass([0.92]).at_thickness(5, 0.92)
   expect pane == glass([0.92])
-  expect Light(even([1])).through(pane).energy().is_near(276, 1e-12)
+  expect Light(even<F64>([1])).through(pane).energy().is_near(276, 1e-12)
   expect passes(pane.stacked(pane), [0.8464])
   expect passes(pane.rebinned(Bins.even(400, 700, 2)), [0.92, 0.92])
   expect passes(pane.at_thickness(2), [0.8464])
@@ -121,10 +121,6 @@ test "a glass passes what its faces and its layers do in turn, unless that would
 
 type Amount = F64 where 0 <= it <= F64.max_value()
 type Positive = F64 where 0 < it <= F64.max_value()
-
-fn as_share(amount: F64) -> F64 {
-  if amount > 1 { 1 / amount } else { amount }
-}
 
 test "a reflection factor of 1 gives the plain power, to the last digit" (
   amount: Amount,
