@@ -2,7 +2,7 @@ import ./bins { Bins }
 import ./fixtures { even, flat, lamp, meter, paint, to_places, warm }
 import ./sketches { Sketch, probes }
 
-fn over(denominator: Int, x: Int, y: Int, z: Int) -> Xyz<Fraction> {
+fn exact_xyz(x: Int, y: Int, z: Int, denominator: Int) -> Xyz<Fraction> {
   Xyz { x: Fraction(x, denominator), y: Fraction(y, denominator), z: Fraction(z, denominator) }
 }
 
@@ -28,19 +28,26 @@ test "an observer needs exactly three channels, and none may be negative" {
 }
 
 test "XYZ is scaled so that white has Y = 100, and is exact for fractions" {
-  expect meter<Fraction>().white_point(warm<Fraction>()) == over(23, 2600, 2300, 1200)
+  expect meter<Fraction>().white_point(warm<Fraction>())
+    == exact_xyz(2600, 2300, 1200, denominator: 23)
   expect meter<Fraction>().xyz(paint<Fraction>([0.1, 0.3, 0.8]), warm<Fraction>())
-    == over(23, 1540, 1070, 160)
+    == exact_xyz(1540, 1070, 160, denominator: 23)
 
   light = warm<F64>().scaled(each(1.0, 1e-300, 5e-324, 1e305))
   expect meter<F64>().white_point(light).y == 100
-  expect is_close(meter<F64>().white_point(light), over(23, 2600, 2300, 1200))
-  expect is_close(meter<F64>().xyz(paint<F64>([0.1, 0.3, 0.8]), light), over(23, 1540, 1070, 160))
+  expect is_close(meter<F64>().white_point(light), exact_xyz(2600, 2300, 1200, denominator: 23))
+  expect is_close(
+    meter<F64>().xyz(paint<F64>([0.1, 0.3, 0.8]), light),
+    exact_xyz(1540, 1070, 160, denominator: 23),
+  )
 }
 
 test "XYZ needs a light that reaches Y, and no other channel" {
   orange = paint<F64>([0.1, 0.3, 0.8])
-  expect is_close(meter<F64>().xyz(orange, lamp<F64>([0, 0, 1])), over(1, 160, 80, 0))
+  expect is_close(
+    meter<F64>().xyz(orange, lamp<F64>([0, 0, 1])),
+    exact_xyz(160, 80, 0, denominator: 1),
+  )
   expect meter<F64>().white_point(lamp<F64>([0])) fails :unlit(:y, :only)
   expect meter<F64>().xyz(orange, lamp<F64>([0])) fails problem
     and "{problem}" == "the light doesn't reach the Y channel"
@@ -49,12 +56,14 @@ test "XYZ needs a light that reaches Y, and no other channel" {
 test "a short curve has no XYZ until it's extended" {
   (measure, gray, light) = (meter<Fraction>(), short_gray<Fraction>(), flat<Fraction>())
   expect measure.xyz(gray, light) fails :uncovered(_, _)
-  expect measure.xyz(gray, light, :zero) == over(1, 30, 40, 55)
-  expect measure.xyz(gray, light, :nearest) == over(1, 50, 50, 55)
+  expect measure.xyz(gray, light, :zero) == exact_xyz(30, 40, 55, denominator: 1)
+  expect measure.xyz(gray, light, :nearest) == exact_xyz(50, 50, 55, denominator: 1)
 
   expect measure.white_point(Light(gray.reflectance)) fails :uncovered(_, _)
-  expect measure.white_point(Light(gray.reflectance), :zero) == over(2, 150, 200, 275)
-  expect measure.white_point(Light(gray.reflectance), :nearest) == over(1, 100, 100, 110)
+  expect measure.white_point(Light(gray.reflectance), :zero)
+    == exact_xyz(150, 200, 275, denominator: 2)
+  expect measure.white_point(Light(gray.reflectance), :nearest)
+    == exact_xyz(100, 100, 110, denominator: 1)
 }
 
 test "XYZ is the sum over every wavelength, as a percentage of white's Y" (
@@ -83,7 +92,7 @@ test "XYZ is the sum over every wavelength, as a percentage of white's Y" (
     return
   }
 
-  expected = over(white, sums[0], sums[1], sums[2])
+  expected = exact_xyz(sums[0], sums[1], sums[2], denominator: white)
   expect exact.xyz(exact_surface, exact_light, extension) == expected
   expect is_close(rounded.xyz(surface, light, extension), expected)
 }

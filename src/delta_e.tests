@@ -33,12 +33,12 @@ test "a weight has to be finite and above zero" {
 }
 
 // A color in whole tenths, so that the model can tell exactly how two hues lie.
-data Tenths { lightness: u8, a: i16, b: i16 }
+data GridColor { lightness: u8, a: i16, b: i16 }
 
-fn Tenths.color(self) -> Lab { Lab(F64(@lightness) / 2, F64(@a) / 10, F64(@b) / 10) }
+fn GridColor.color(self) -> Lab { Lab(F64(@lightness) / 2, F64(@a) / 10, F64(@b) / 10) }
 
 // CIEDE2000 as the paper has it, step by step.
-fn textbook(one: Tenths, two: Tenths, k_l: F64, k_c: F64, k_h: F64) -> F64 {
+fn textbook(one: GridColor, two: GridColor, k_l: F64, k_c: F64, k_h: F64) -> F64 {
   (p, q) = (one.color(), two.color())
   c_ab = ((p.a * p.a + p.b * p.b).sqrt() + (q.a * q.a + q.b * q.b).sqrt()) / 2
   g = 0.5 * (1 - (c_ab.powi(7) / (c_ab.powi(7) + (25.0).powi(7))).sqrt())
@@ -69,7 +69,11 @@ fn textbook(one: Tenths, two: Tenths, k_l: F64, k_c: F64, k_h: F64) -> F64 {
   (x * x + y * y + z * z + r_t * y * z).sqrt()
 }
 
-test "CIEDE2000 follows the paper, with any weights" (one: Tenths, two: Tenths, tenths: [u8; 3]) {
+test "CIEDE2000 follows the paper, with any weights" (
+  one: GridColor,
+  two: GridColor,
+  tenths: [u8; 3],
+) {
   k = tenths.map(weight => (F64(weight) + 1) / 10)
   expect one.color()
     .delta_e(two.color(), Formula.ciede2000(k[0], k[1], k[2]))
@@ -79,9 +83,9 @@ test "CIEDE2000 follows the paper, with any weights" (one: Tenths, two: Tenths, 
 test "hues that are opposite or mirrored follow the paper, however they round" {
   for a in -9..=9 {
     for b in -9..=9 {
-      one = Tenths { lightness: 90, a: i16(37 * a), b: i16(41 * b) }
+      one = GridColor { lightness: 90, a: i16(37 * a), b: i16(41 * b) }
       for (along_a, along_b) in [(-1, -1), (-3, -3), (3, -3), (-3, 3), (3, 3)] {
-        two = Tenths { lightness: 90, a: i16(along_a * one.a), b: i16(along_b * one.b) }
+        two = GridColor { lightness: 90, a: i16(along_a * one.a), b: i16(along_b * one.b) }
         expect one.color()
           .delta_e(two.color(), Formula.ciede2000())
           .is_near(textbook(one, two, 1, 1, 1), 1e-9)

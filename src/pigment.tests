@@ -2,7 +2,7 @@ import ./bins { Bins }
 import ./fixtures { even }
 import ./sketches { Sketch, probes }
 
-fn gray(absorption: F64, scattering: F64) -> Pigment {
+fn flat_pigment(absorption: F64, scattering: F64) -> Pigment {
   Pigment(Curve.flat(Range(400, 700), absorption), Curve.flat(Range(400, 700), scattering))
 }
 
@@ -22,28 +22,28 @@ test "blue and yellow paint make green, where their mean would be gray" {
 }
 
 test "a white that scatters more lightens a blend more" {
-  black = gray(1, 0)
-  expect Pigment.blend([(black, 1), (gray(0, 4), 1)]).opaque().reflectance.values == [0.5]
-  expect Pigment.blend([(black, 1), (gray(0, 40), 1)])
+  black = flat_pigment(1, 0)
+  expect Pigment.blend([(black, 1), (flat_pigment(0, 4), 1)]).opaque().reflectance.values == [0.5]
+  expect Pigment.blend([(black, 1), (flat_pigment(0, 40), 1)])
     .opaque().reflectance.values[0]
     .is_near(0.8, 1e-15)
 }
 
 test "a blend needs something in it" {
-  paint = gray(1, 1)
+  pigment = flat_pigment(1, 1)
   expect Pigment.blend([]) fails :nothing_to_blend
-  expect Pigment.blend([(paint, 0)]) fails :nothing_to_blend
+  expect Pigment.blend([(pigment, 0)]) fails :nothing_to_blend
   expect Pigment.blend([
-    (paint, 2),
-    (paint, each(-1.0, F64.nan(), F64.infinity())),
+    (pigment, 2),
+    (pigment, each(-1.0, F64.nan(), F64.infinity())),
   ]) fails :bad_amount
-  expect Pigment.blend([(paint, 1e308), (paint, 1e308)]) fails :overflow
+  expect Pigment.blend([(pigment, 1e308), (pigment, 1e308)]) fails :overflow
 }
 
 test "pigments of different ranges only blend when they're extended" {
   short = Pigment(Curve.flat(Range(400, 600), 3.0), Curve.flat(Range(400, 600), 1.0))
-  expect Pigment.blend([(short, 1), (gray(1, 1), 1)]) fails :uncovered(_, _)
-  expect Pigment.blend([(short, 1), (gray(1, 1), 1)], :zero).absorption.values == [2.0, 0.5]
+  expect Pigment.blend([(short, 1), (flat_pigment(1, 1), 1)]) fails :uncovered(_, _)
+  expect Pigment.blend([(short, 1), (flat_pigment(1, 1), 1)], :zero).absorption.values == [2.0, 0.5]
 }
 
 test "what the model has no answer for is refused" {
@@ -91,7 +91,7 @@ test "a glaze that doesn't scatter filters the light on its way in and out" {
 }
 
 test "a deep glaze isn't taken for a perfect black" {
-  coated = gray(1, 0).coat_on(Surface(Curve.flat(Range(400, 700), 1.0)), 20)
+  coated = flat_pigment(1, 0).coat_on(Surface(Curve.flat(Range(400, 700), 1.0)), 20)
   expected = F64(-40).exp()
   expect Pigment.from_surface(coated)
     .opaque().reflectance.values[0]
@@ -100,7 +100,8 @@ test "a deep glaze isn't taken for a perfect black" {
 
 test "a coat needs a thickness, and a pigment that covers the ground" {
   ground = Surface(Curve.flat(Range(400, 800), 0.0))
-  expect gray(0, 1).coat_on(ground, each(-1.0, F64.nan(), F64.infinity()), :zero) fails :bad_amount
-  expect gray(0, 1).coat_on(ground, 1) fails :uncovered(_, _)
-  expect gray(0, 1).coat_on(ground, 1, :zero).reflectance.values == [0.5, 0.0]
+  expect flat_pigment(0, 1)
+    .coat_on(ground, each(-1.0, F64.nan(), F64.infinity()), :zero) fails :bad_amount
+  expect flat_pigment(0, 1).coat_on(ground, 1) fails :uncovered(_, _)
+  expect flat_pigment(0, 1).coat_on(ground, 1, :zero).reflectance.values == [0.5, 0.0]
 }

@@ -114,13 +114,18 @@ test "whether a short light parts a pair depends on how it's extended" {
 }
 
 // A pigment's two curves need the same range, and here they have different bins.
-fn paint(absorption: Sketch, scattering: Sketch) -> Pigment {
+fn sketched_pigment(absorption: Sketch, scattering: Sketch) -> Pigment {
   range = absorption.bins().range()
   Pigment(absorption.curve<F64>(), scattering.curve<F64>().over(range, :nearest))
 }
 
-// Returns the K and S of `paint`'s pigment at a wavelength.
-fn paint_at(absorption: Sketch, scattering: Sketch, at: F64, extension: Extension) -> (F64, F64) {
+// Returns the K and S of that pigment at a wavelength.
+fn coefficients_at(
+  absorption: Sketch,
+  scattering: Sketch,
+  at: F64,
+  extension: Extension,
+) -> (F64, F64) {
   range = absorption.bins().range()
   if extension == :zero and not range.has(at) { return (0, 0) }
   inside = at.clamp(range.low + 0.05, range.high - 0.05)
@@ -145,7 +150,8 @@ test "a coat follows the model, with its pigment extended as asked" (
   s: Sketch,
   under: Sketch,
 ) {
-  (pigment, ground, extension) = (paint(k, s), Surface(under.curve<F64>()), any_extension())
+  (pigment, ground, extension) =
+    (sketched_pigment(k, s), Surface(under.curve<F64>()), any_extension())
   if is_a_guess([k], ground.range(), extension) {
     expect pigment.coat_on(ground, 1.5, extension) fails :uncovered(_, _)
     return
@@ -154,7 +160,7 @@ test "a coat follows the model, with its pigment extended as asked" (
   coat = pigment.coat_on(ground, 1.5, extension)
   expect coat.range() == ground.range()
   for at in probes(ground.range()) {
-    (absorption, scattering) = paint_at(k, s, at, extension else :zero)
+    (absorption, scattering) = coefficients_at(k, s, at, extension else :zero)
     expected = textbook_coat(absorption, scattering, 1.5, F64(under.percent_at(at, :zero)) / 100)
     expect (try coat.reflectance.at(at)).is_near(expected, 1e-12)
   }
@@ -166,7 +172,8 @@ test "a blend weighs K and S by amount, with each pigment extended as asked" (
   k2: Sketch,
   s2: Sketch,
 ) {
-  (parts, extension) = ([(paint(k1, s1), 1.0), (paint(k2, s2), 3.0)], any_extension())
+  (parts, extension) =
+    ([(sketched_pigment(k1, s1), 1.0), (sketched_pigment(k2, s2), 3.0)], any_extension())
   (one, two) = (k1.bins().range(), k2.bins().range())
   span = Range(min(one.low, two.low), max(one.high, two.high))
   if is_a_guess([k1, k2], span, extension) {
@@ -178,7 +185,7 @@ test "a blend weighs K and S by amount, with each pigment extended as asked" (
   expect blend.range() == span
   for at in probes(span) {
     how = extension else :zero
-    (first, second) = (paint_at(k1, s1, at, how), paint_at(k2, s2, at, how))
+    (first, second) = (coefficients_at(k1, s1, at, how), coefficients_at(k2, s2, at, how))
     expect (try blend.absorption.at(at)).is_near((first.0 + 3 * second.0) / 4, 1e-15)
     expect (try blend.scattering.at(at)).is_near((first.1 + 3 * second.1) / 4, 1e-15)
   }

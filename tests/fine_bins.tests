@@ -18,23 +18,23 @@ test "a paint that matches a gray has no hue on any number of bins, and a faint 
 
 type Thousands = Int where 1 <= it <= 30
 
-// One of the meter's three bands. The light is level across it, and the paint is as far above its
-// gray in one half as it's below it in the other, so the two match.
-data Band { brightness: u8, swing: u8 }
+// In each of the meter's three bands the light is level, and the paint is as far above its gray in
+// one half as it's below it in the other, so the two match.
+data Ripple { brightness: u8, swing: u8 }
 
 test "cutting a light finely, joining it again or dimming it changes no color beyond rounding" (
-  bands: [Band; 3],
+  ripples: [Ripple; 3],
   gray: u8,
   thousands: Thousands,
 ) {
   level = (F64(gray) + 1) / 520
-  matching = paint<F64>(bands.flat_map(band => {
-    swing = level * F64(band.swing) / 255
+  matching = paint<F64>(ripples.flat_map(ripple => {
+    swing = level * F64(ripple.swing) / 255
     [level + swing, level - swing].list()
   }))
 
   (measure, orange) = (meter<F64>(), paint<F64>([0.1, 0.3, 0.8]))
-  whole = lamp<F64>(bands.map(band => F64(band.brightness) + 0.1))
+  whole = lamp<F64>(ripples.map(ripple => F64(ripple.brightness) + 0.1))
   (color, difference) =
     (measure.lab(orange, whole), measure.observer.difference(orange, matching, whole))
   count = 3000 * thousands

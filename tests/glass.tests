@@ -98,12 +98,12 @@ test "the smallest floats neither overflow nor lose their digits" {
 }
 
 type Thousandths = Int where 0 <= it <= 1000
-type Factor = Int where 1 <= it <= 1000  // In thousandths.
+type PositiveThousandths = Int where 1 <= it <= 1000
 type Layers = Int where 0 <= it <= 12
 
 test "a glass passes what its faces and its layers do in turn, unless that would add light" (
   measured: Thousandths,
-  factor: Factor,
+  factor: PositiveThousandths,
   layers: Layers,
 ) {
   var exact = Fraction(factor, 1000)
@@ -152,8 +152,8 @@ test "a glass that isn't above its reflection factor stays so, and is never refu
     .all(value => value <= factor)
 }
 
-type Halvings = Int where 0 <= it <= 1064  // A thousandth that's halved more often is zero.
-data Faint { start: Factor, halvings: Halvings }
+type ShareHalvings = Int where 0 <= it <= 1064  // A thousandth that's halved more often is zero.
+data Faint { start: PositiveThousandths, halvings: ShareHalvings }
 
 fn Faint.share(self) -> F64 { (F64(@start) / 1000).ldexp(-@halvings) }
 
