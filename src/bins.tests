@@ -50,6 +50,11 @@ test "wavelengths have to be finite, rising and not negative" {
   expect Range(700, 400) fails :out_of_order(_)
 }
 
+test "even bins are refused if two edges round to the same float" {
+  expect Bins.even(532, 532.000000000001, 100) fails problem
+    and "{problem}" == "the wavelength 532 isn't above the one before it"
+}
+
 test "an edge belongs to the bin above it, apart from the last" {
   bins = Bins([400, 500, 700])
   expect bins.find(each(400.0, 499.9)) == 0

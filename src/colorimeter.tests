@@ -185,6 +185,30 @@ test "a short curve has no CIELAB until it's extended" {
   expect measure.lab(paint<F64>([0.5]), Light(gray.reflectance)) fails :uncovered(_, _)
 }
 
+fn check_short_light_is_named<N: Sample>() {
+  (measure, gray) = (meter<N>(), short_gray<N>())
+  light = Light(Curve.flat(Range(450, 700), N.one()))
+  refusal = "a curve from 450 to 700 nm doesn't cover 400 to 700 nm: say how to extend it"
+  expect measure.xyz(gray, light) fails problem and "{problem}" == refusal
+  expect measure.lab(gray, light) fails problem and "{problem}" == refusal
+  expect measure.observer.difference(gray, paint<N>([0.5]), light) fails problem
+    and "{problem}" == refusal
+}
+
+test "if the light and the surface both fall short, the refusal names the light" {
+  check_short_light_is_named<F64>()
+  check_short_light_is_named<Fraction>()
+}
+
+test "a short surface is refused before a light that's dark or too bright" {
+  (level, otherwise) = each((0.0, Problem.unlit(:x, :only)), (1e308, Problem.overflow))
+  (measure, light) = (meter<F64>(), lamp<F64>([level]))
+  short = Problem.uncovered(Range(400, 700), Range(400, 600))
+  expect measure.xyz(short_gray<F64>(), light) fails problem and problem == short
+  expect measure.lab(short_gray<F64>(), light) fails problem and problem == short
+  expect measure.lab(paint<F64>([0.5]), light) fails problem and problem == otherwise
+}
+
 // The CIE's f, as its standard has it.
 fn cie_f(t: F64) -> F64 {
   if t > 216.0 / 24389 { t.pow(1.0 / 3) } else { (24389.0 / 27 * t + 16) / 116 }

@@ -46,6 +46,15 @@ test "pigments of different ranges only blend when they're extended" {
   expect Pigment.blend([(short, 1), (flat_pigment(1, 1), 1)], :zero).absorption.values == [2.0, 0.5]
 }
 
+test "a pigment whose amount is zero counts toward a blend's range" {
+  wide = Range(400, 800)
+  parts = [(flat_pigment(1, 4), 1.0), (Pigment(Curve.flat(wide, 3.0), Curve.flat(wide, 1.0)), 0.0)]
+  expect Pigment.blend(parts) fails problem and problem == :uncovered(wide, Range(400, 700))
+
+  coat = Pigment.blend(parts, :nearest).opaque()
+  expect coat.range() == wide and coat.reflectance.values.all(share => share == 0.5)
+}
+
 test "what the model has no answer for is refused" {
   expect Pigment.from_surface(Surface(even<F64>([0.5, 0, 0.5]))) fails :perfect_black(bin)
     and bin == Range(500, 600)

@@ -4,7 +4,8 @@
 import spectra {
   Bins, Curve, Extension, Filter, Fraction, Light, Observer, Pigment, Range, Surface,
 }
-import ../src/sketches { Sketch, probes }
+import /src/fixtures { meter, paint, to_places }
+import /src/sketches { Sketch, probes }
 
 fn any_extension() -> Extension? { each(none, some(Extension.zero), some(Extension.nearest)) }
 
@@ -111,6 +112,17 @@ test "whether a short light parts a pair depends on how it's extended" {
   expect eye.drifts(neutral, bluish, blue, [], 0.1) fails :uncovered(_, _)
   expect eye.drifts(neutral, bluish, blue, [], 0.1, :zero) fails :no_match
   expect eye.drifts(neutral, bluish, blue, [], 0.1, :nearest).is_empty()
+}
+
+test "a short light is extended as asked for a color or a difference, however faint it is" {
+  (extension, color, difference) = each(
+    (Extension.zero, (59.434304, -17.328737, 31.911424), 0.175),
+    (Extension.nearest, (68.020615, 23.814309, 46.715408), 0.14),
+  )
+  light = Light(Curve.flat(Range(400, 600), each(1.0, 5e-324)))
+  (orange, amber) = (paint<F64>([0.1, 0.3, 0.8]), paint<F64>([0.1, 0.5, 0.8]))
+  expect to_places(meter<F64>().lab(orange, light, extension), 6) == color
+  expect meter<F64>().observer.difference(orange, amber, light, extension).round_to(6) == difference
 }
 
 // A pigment's two curves need the same range, and here they have different bins.

@@ -56,6 +56,12 @@ test "a thick pane is an ordinary filter, which doesn't remember its reflection 
   expect passes(pane.at_thickness(2), [0.8464])
 }
 
+test "a stack's reflection factor is the product of its panes' factors" {
+  stack = glass([0.92]).stacked(glass([0.92]))
+  expect stack.at_thickness(5, 0.8464).transmittance.values[0].round_to(6) == 0.8464
+  expect stack.at_thickness(5, 0.92).transmittance.values[0].round_to(6) == 0.606355
+}
+
 test "a reflection factor has to be above 0 and at most 1" {
   factor = each(0.0, -0.5, 92.0, 1 + F64.epsilon(), F64.infinity(), F64.nan())
   expect glass([0.46]).at_thickness(each(0.0, 1.0, 2.0), factor) fails problem

@@ -1,7 +1,7 @@
 // Colors under laser lines, which can be as narrow as floats allow.
 
-import spectra { Bins, Curve, Formula, Fraction, Lab, Light, Sample }
-import /src/fixtures { flat, meter, paint, to_places }
+import spectra { Bins, Curve, Formula, Fraction, Lab, Light, Observer, Sample }
+import /src/fixtures { even, flat, meter, paint, to_places }
 
 // Returns the flat light, plus a line that has some energy between two wavelengths.
 fn laser<N: Sample>(low: F64, high: F64, energy: F64) -> Light<N> {
@@ -37,6 +37,12 @@ fn check_oranges<N: Sample>(light: Light<N>) {
 test "dimming a narrow line changes no color or difference" {
   check_oranges(green_laser<Fraction>(1e-12))
   check_oranges(green_laser<F64>(1e-12).scaled(each(1.0, 1e-300)))
+}
+
+test "a narrow line counts in full where a channel is negative, however faint it is" {
+  (eye, light) = (Observer([even<F64>([1, -0.5, 0])]), green_laser<F64>(1e-12))
+  (orange, amber) = (paint<F64>([0.1, 0.3, 0.8]), paint<F64>([0.1, 0.5, 0.8]))
+  expect eye.difference(orange, amber, light.scaled(each(1.0, 1e-300))).round_to(8) == 0.13333333
 }
 
 // A line is inside one of the meter's three bands, and is 2^doublings floats wide.
