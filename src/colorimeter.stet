@@ -3,15 +3,16 @@
 part metamerism
 
 import ./bins { Range }
-import ./curve { Curve, Extension, unrounded_area, width }
+import ./curve { Curve, Extension, unrounded_area }
 import ./fraction { Fraction }
 import ./lab { Formula, Lab, Offset }
 import ./light { Light }
 import ./observer { Observer }
 import ./problem { Channel, Problem, WhichLight }
 import ./ratio { ratio }
-import ./sample { Sample, as_fraction, is_amount, is_level }
+import ./sample { Sample, as_fraction, is_amount, is_level, rounded }
 import ./surface { Surface }
+import ./underflow { may_have_underflowed }
 
 pub type Colorimeter<N: Sample = F64> { pub readonly observer: Observer<N> }
   claim @observer.channels.size == 3
@@ -166,10 +167,6 @@ fn percent<N: Sample>(part: Fraction, whole: Fraction) -> N fails Problem {
   rounded<N>(part.mul(Fraction.from_int(100)).div(whole))
 }
 
-fn rounded<N: Sample>(exact: Fraction) -> N fails Problem {
-  N.from_fraction(exact) else fail :overflow
-}
-
 // Returns a surface's responses. They're fractions even for curves of floats, so that no ratio of
 // them underflows or overflows on the way to an answer.
 fn Colorimeter.read(
@@ -226,7 +223,13 @@ fn Colorimeter.without_underflow(
   {
     if Channel.all.any(name => {
       channel = @observer.channels[Int(name)]
-      is_faint(responses[Int(name)], channel) and is_seen(channel, surface, light, extension)
+      may_have_underflowed(
+        responses[Int(name)],
+        channel,
+        [surface.reflectance, light.density],
+        extension,
+        gain_of(channel),
+      )
     }) {
       @read_unrounded(surface, light, extension)
     } else {
@@ -251,31 +254,14 @@ fn Colorimeter.read_unrounded(
   }))
 }
 
-// Whether underflow may have cost a response some of its digits. What reflected light loses is
-// multiplied by a sensitivity and then by a bin's width, so large ones of those can hide it.
-fn is_faint<N: Sample>(response: N, channel: Curve<N>) -> Bool {
-  claim if N.is_exact() { not result }
-
-  var peak = N.one()
+// Reflected light is multiplied by a channel's sensitivity, and so is what it lost to underflow.
+fn gain_of<N: Sample>(channel: Curve<N>) -> N {
+  var gain = N.one()
   for value in channel.values {
-    if peak.is_at_most(value) { peak = value }
+    if gain.is_at_most(value) { gain = value }
   }
 
-  response.is_tiny() or response.div(width<N>(channel.range())).div(peak).is_tiny()
-}
-
-// Whether the surface reflects any light where the channel is sensitive. If not, a response of zero
-// is exact.
-fn is_seen<N: Sample>(
-  channel: Curve<N>,
-  surface: Surface<N>,
-  light: Light<N>,
-  extension: Extension?,
-) -> Bool fails Problem {
-  not channel
-    .masked_by(surface.reflectance, extension)
-    .masked_by(light.density, extension)
-    .is_zero()
+  gain
 }
 
 fn as_fractions<N: Sample>(responses: [N]) -> Xyz<Fraction> {

@@ -201,7 +201,7 @@ fn Curve.extended_value(self, index: Int, extension: Extension?) -> N {
   }
 }
 
-fn exactly<N: Sample>(number: F64) -> N {
+internal fn exactly<N: Sample>(number: F64) -> N {
   N.from_float(number) else panic("edges and values are finite")
 }
 
@@ -222,12 +222,8 @@ pub fn Curve.from_floats(curve: Curve<F64>) -> Curve<N> {
 
 // Returns a curve of floats as the very numbers that they hold. Its area is `unrounded_area`.
 internal fn Curve.unrounded(self) -> Curve<Fraction> {
-  values = @values.map(value => {
-    number = value.to_float() else panic("values are finite")
-    Fraction.from_binary(number) else panic("values are finite")
-  })
-
-  Curve { bins: @bins, values }
+  floats = @to_floats() catch _ { panic("values are finite") }
+  Curve { bins: floats.bins, values: floats.values.map(value => as_fraction(value)) }
 }
 
 // The value just above a wavelength, once the curve has been extended.

@@ -95,11 +95,12 @@ fn channel_difference<N: Sample>(channel: Curve<N>, density: Curve<N>, gaps: Cur
       or (not N.is_exact() and is_rounded_once(result, channel, density, gaps))
   }
 
+  // The light is multiplied by the sensitivity first, and then only by gaps of at most 1.
   (share, widest) = share_and_widest(channel, density, gaps)
-  if not may_have_underflowed(widest, channel, density) { return share }
+  if not may_have_underflowed(widest, channel, [density], none, gain: N.one()) { return share }
 
   exact = unrounded_share<N>(channel.unrounded(), density.unrounded(), gaps.unrounded())
-  rounded<N>(exact) else panic("a difference is from 0 to 1")
+  exactly<N>(rounded<F64>(exact) catch _ { panic("a difference is from 0 to 1") })
 }
 
 // The share that `share_and_widest` gives, from `unrounded` curves of N.
@@ -149,20 +150,6 @@ fn share_and_widest<N: Sample>(channel: Curve<N>, density: Curve<N>, gaps: Curve
 
   (magnitude(weights.product(gaps, none).area()).div(widest), widest)
 }
-
-// Whether the light reaches the channel, but too faintly for floats. What a value loses to
-// underflow is multiplied by its bin's width, so the mean counts as well as the area.
-fn may_have_underflowed<N: Sample>(widest: N, channel: Curve<N>, density: Curve<N>) -> Bool
-    fails Problem {
-  claim if density.range().covers(channel.range()) { succeeds }
-  claim never (fails :overflow)
-  claim if N.is_exact() { succeeds and not result }
-
-  if not widest.is_tiny() and not widest.div(width<N>(channel.range())).is_tiny() { return false }
-  not channel.masked_by(density, none).is_zero()
-}
-
-fn rounded<N: Sample>(exact: Fraction) -> N? { N.from_float(try exact.to_float()) }
 
 spec fn Observer.needs_a_guess(
   self,
@@ -244,8 +231,8 @@ spec fn is_rounded_once<N: Sample>(
   gaps: Curve<N>,
 ) -> Bool {
   unrounded_share<N>(channel.unrounded(), density.unrounded(), gaps.unrounded()) returns exact
-    and rounded<N>(exact) is some(nearest)
-    and identical(share, nearest)
+    and rounded<F64>(exact) returns nearest
+    and identical(share, exactly<N>(nearest))
 }
 
 // Whether `share` is |area of weights times gaps| / area of |weights|, or zero if that has no area.

@@ -3,12 +3,13 @@
 part difference, drift
 
 import ./bins { Range }
-import ./curve { Curve, Extension, unrounded_area, width }
+import ./curve { Curve, Extension, exactly, unrounded_area }
 import ./fraction { Fraction }
 import ./light { Light }
 import ./problem { Problem }
-import ./sample { Sample, is_amount, magnitude, order_carries }
+import ./sample { Sample, is_amount, magnitude, order_carries, rounded }
 import ./surface { Surface }
+import ./underflow { may_have_underflowed }
 
 // The range spans all of the channels, and each is blind outside its own curve. A sensitivity may
 // be negative, as some color-matching functions are.

@@ -170,8 +170,14 @@ pub fn finite<N: Sample>(take number: N) -> N fails Problem {
   number
 }
 
+// Returns the very number that a sample holds.
 pub fn as_fraction<N: Sample>(number: N) -> Fraction {
   number.to_fraction() else panic("values, widths and responses are finite")
+}
+
+// Returns the sample that's nearest to a fraction.
+pub fn rounded<N: Sample>(exact: Fraction) -> N fails Problem {
+  N.from_fraction(exact) else fail :overflow
 }
 
 // Sample doesn't promise this of every type, and the prover already knows it of floats.
