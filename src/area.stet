@@ -12,13 +12,6 @@ pub fn Curve.area(self) -> N fails Problem {
   finite(N.weighted_sum(@values, widths))
 }
 
-// Returns the area of a curve that was worked out from `unrounded` curves of N. Each bin keeps the
-// width that it has in N. `area` would take the gap between its edges' decimals, which for a narrow
-// bin isn't the width that its energy was spread over.
-internal fn unrounded_area<N: Sample>(curve: Curve<Fraction>) -> Fraction {
-  Fraction.weighted_sum(curve.values, widths_of<N>(curve.bins).map(each => as_fraction(each)))
-}
-
 // Moves the curve to other bins, and keeps its area. Each new bin gets the curve's mean over it.
 // The bins have to span the same range, since fewer wavelengths would lose some of the area, and
 // more would be a guess.
@@ -83,7 +76,7 @@ internal fn Curve.per_nanometer(self) -> Curve<N> fails Problem {
   Curve.computed(@bins, List.filled_by(@values.size, i => @values[i].div(width<N>(@bins.bin(i)))))
 }
 
-fn widths_of<N: Sample>(bins: Bins) -> List<N> {
+internal fn widths_of<N: Sample>(bins: Bins) -> List<N> {
   List.filled_by(bins.count(), i => width<N>(bins.bin(i)))
 }
 

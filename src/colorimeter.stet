@@ -3,7 +3,7 @@
 part metamerism
 
 import ./bins { Range }
-import ./curve { Curve, Extension, unrounded_area }
+import ./curve { Curve, Extension }
 import ./fraction { Fraction }
 import ./lab { Formula, Lab, Offset }
 import ./light { Light }
@@ -12,7 +12,7 @@ import ./problem { Channel, Problem, WhichLight }
 import ./ratio { ratio }
 import ./sample { Sample, as_fraction, is_amount, is_level, rounded }
 import ./surface { Surface }
-import ./underflow { may_have_underflowed }
+import ./underflow { Integrand, Unrounded, may_have_underflowed }
 
 pub type Colorimeter<N: Sample = F64> { pub readonly observer: Observer<N> }
   claim @observer.channels.size == 3
@@ -220,38 +220,23 @@ fn Colorimeter.without_underflow(
 
   claim if N.is_exact() { identical(result, as_fractions(responses)) }
 
+  factors: [read Curve<N>; 2] = [surface.reflectance, light.density]
   {
-    if Channel.all.any(name => {
-      channel = @observer.channels[Int(name)]
-      may_have_underflowed(
-        responses[Int(name)],
-        channel,
-        [surface.reflectance, light.density],
-        extension,
-        gain_of(channel),
-      )
-    }) {
-      @read_unrounded(surface, light, extension)
-    } else {
-      as_fractions(responses)
-    }
+    is_faint = Channel.all.any(name => {
+      (response, channel) = (responses[Int(name)], @observer.channels[Int(name)])
+      may_have_underflowed(response, channel, factors, extension, gain_of(channel))
+    })
+
+    if not is_faint { return as_fractions(responses) }
+
+    reflected = Unrounded(light.density.over(@observer.range(), extension))
+      .product(Unrounded(surface.reflectance), extension)
+    as_fractions(
+      @observer.channels.map(channel => Unrounded(channel).product(reflected, none).area())
+    )
   } catch _ {
     panic("these curves have given a response, and fractions can't overflow")
   }
-}
-
-fn Colorimeter.read_unrounded(
-  self,
-  surface: Surface<N>,
-  light: Light<N>,
-  extension: Extension?,
-) -> Xyz<Fraction> fails Problem {
-  reflected = light.density.unrounded()
-    .over(@observer.range(), extension)
-    .product(surface.reflectance.unrounded(), extension)
-  as_fractions(@observer.channels.map(channel => {
-    unrounded_area<N>(channel.unrounded().product(reflected, none))
-  }))
 }
 
 // Reflected light is multiplied by a channel's sensitivity, and so is what it lost to underflow.

@@ -10,7 +10,7 @@ import ./ratio {
   Ratio, decimal, equal_floats, gaps_add_up, minus_undoes_plus, one_changes_nothing, plus_regroups,
   ratio, times_distributes, zero_laws,
 }
-import ./sample { Sample, as_fraction, exact_sum, finite, is_amount, is_level, is_share }
+import ./sample { Sample, exact_sum, finite, is_amount, is_level, is_share, magnitude }
 
 // The curve is level across each bin, and unknown outside its range.
 pub type Curve<N: Sample = F64> { pub readonly bins: Bins, pub readonly values: List<N> }
@@ -111,6 +111,14 @@ internal fn Curve.product(self, other: Curve<N>, extension: Extension?) -> Curve
   }
 
   @combine(other, extension, (a, b) => a.mul(b))
+}
+
+// Returns the size of each value, on the bins that a product with the other curve has.
+internal fn Curve.sizes(self, other: Curve<N>) -> Curve<N> fails Problem {
+  claim if other.reaches(@range(), none) { succeeds } else { fails :uncovered(_, _) }
+  claim if succeeds { is_magnitude(result, self) }
+
+  @combine(other, none, (value, _) => magnitude(value))
 }
 
 // Returns this curve, but zero wherever the other is. Unlike a product, this can't underflow.
@@ -220,12 +228,6 @@ pub fn Curve.from_floats(curve: Curve<F64>) -> Curve<N> {
   Curve { bins: curve.bins, values: curve.values.map(value => exactly<N>(value)) }
 }
 
-// Returns a curve of floats as the very numbers that they hold. Its area is `unrounded_area`.
-internal fn Curve.unrounded(self) -> Curve<Fraction> {
-  floats = @to_floats() catch _ { panic("values are finite") }
-  Curve { bins: floats.bins, values: floats.values.map(value => as_fraction(value)) }
-}
-
 // The value just above a wavelength, once the curve has been extended.
 internal spec fn Curve.level(self, wavelength: F64, extension: Extension?) -> N {
   if wavelength < @range().high and @at(wavelength) is some(value) { return value }
@@ -265,6 +267,15 @@ internal spec fn Curve.is_product(
         @level(wavelength, none),
         first.level(wavelength, none).mul(second.level(wavelength, extension)),
       )
+    }
+  }
+}
+
+internal spec fn is_magnitude<N: Sample>(sizes: Curve<N>, curve: Curve<N>) -> Bool {
+  opaque
+  sizes.range() == curve.range() and every wavelength: F64 {
+    if curve.range().low <= wavelength < curve.range().high {
+      identical(sizes.level(wavelength, none), magnitude(curve.level(wavelength, none)))
     }
   }
 }

@@ -99,41 +99,18 @@ fn channel_difference<N: Sample>(channel: Curve<N>, density: Curve<N>, gaps: Cur
   (share, widest) = share_and_widest(channel, density, gaps)
   if not may_have_underflowed(widest, channel, [density], none, gain: N.one()) { return share }
 
-  exact = unrounded_share<N>(channel.unrounded(), density.unrounded(), gaps.unrounded())
+  // The answer comes back as the values went, by way of a float.
+  (exact, _) = share_and_widest(Unrounded(channel), Unrounded(density), Unrounded(gaps))
   exactly<N>(rounded<F64>(exact) catch _ { panic("a difference is from 0 to 1") })
 }
 
-// The share that `share_and_widest` gives, from `unrounded` curves of N.
-fn unrounded_share<N: Sample>(
-  channel: Curve<Fraction>,
-  density: Curve<Fraction>,
-  gaps: Curve<Fraction>,
-) -> Fraction fails Problem {
-  claim never (fails :overflow)
-  claim if density.range().covers(channel.range()) and gaps.range().covers(channel.range()) {
-    succeeds
-  }
-
-  claim if succeeds {
-    any weights: Curve<Fraction> {
-      weights.is_product(channel, density, none) and is_unrounded_mean<N>(result, weights, gaps)
-    }
-  }
-
-  weights = channel.product(density, none)
-  sizes = weights.combine(gaps, none, (weight, _) => magnitude(weight))
-  prove is_magnitude(sizes, weights)
-  widest = unrounded_area<N>(sizes)
-  if widest.is_zero() { return widest }
-
-  magnitude(unrounded_area<N>(weights.product(gaps, none))).div(widest)
-}
-
-fn share_and_widest<N: Sample>(channel: Curve<N>, density: Curve<N>, gaps: Curve<N>) -> (N, N)
+fn share_and_widest<C: Integrand>(channel: C, density: C, gaps: C) -> (C.Value, C.Value)
     fails Problem {
+  spec range = channel.curve().range()
+
   claim if fails :overflow {
-    not N.is_exact()
-  } else if density.range().covers(channel.range()) and gaps.range().covers(channel.range()) {
+    not C.Value.is_exact()
+  } else if density.curve().range().covers(range) and gaps.curve().range().covers(range) {
     succeeds
   }
 
@@ -143,10 +120,9 @@ fn share_and_widest<N: Sample>(channel: Curve<N>, density: Curve<N>, gaps: Curve
   weights = channel.product(density, none)
 
   // Both areas are taken on the same bins, so that rounding can't push their ratio above 1.
-  sizes = weights.combine(gaps, none, (weight, _) => magnitude(weight))
-  prove is_magnitude(sizes, weights)
+  sizes = weights.sizes(gaps)
   widest = sizes.area()
-  if widest.is_zero() { return (N.zero(), widest) }
+  if widest.is_zero() { return (C.Value.zero(), widest) }
 
   (magnitude(weights.product(gaps, none).area()).div(widest), widest)
 }
@@ -212,15 +188,22 @@ spec fn Observer.is_worst(self, worst: N, density: Curve<N>, gaps: Curve<N>) -> 
     })
 }
 
-spec fn is_share_seen<N: Sample>(
-  share: N,
-  channel: Curve<N>,
-  density: Curve<N>,
-  gaps: Curve<N>,
-) -> Bool {
-  any weights: Curve<N> {
-    weights.is_product(channel, density, none) and is_weighted_mean(share, weights, gaps)
-  }
+// Whether `share` is |area of weights times gaps| / area of |weights|, or zero if that has no area.
+// The weights are the channel times the light's density.
+spec fn is_share_seen<C: Integrand>(share: C.Value, channel: C, density: C, gaps: C) -> Bool {
+  channel.product(density, none) returns weights
+    and weights.curve().is_product(channel.curve(), density.curve(), none)
+    and weights.sizes(gaps) returns sizes
+    and is_magnitude(sizes.curve(), weights.curve())
+    and sizes.area() returns widest
+    and if widest.is_zero() {
+      identical(share, C.Value.zero())
+    } else {
+      weights.product(gaps, none) returns weighted
+        and weighted.curve().is_product(weights.curve(), gaps.curve(), none)
+        and weighted.area() returns gap
+        and identical(share, magnitude(gap).div(widest))
+    }
 }
 
 // Whether `share` was worked out in fractions, and then rounded.
@@ -230,53 +213,7 @@ spec fn is_rounded_once<N: Sample>(
   density: Curve<N>,
   gaps: Curve<N>,
 ) -> Bool {
-  unrounded_share<N>(channel.unrounded(), density.unrounded(), gaps.unrounded()) returns exact
+  share_and_widest(Unrounded(channel), Unrounded(density), Unrounded(gaps)) returns (exact, _)
     and rounded<F64>(exact) returns nearest
     and identical(share, exactly<N>(nearest))
-}
-
-// Whether `share` is |area of weights times gaps| / area of |weights|, or zero if that has no area.
-spec fn is_weighted_mean<N: Sample>(share: N, weights: Curve<N>, gaps: Curve<N>) -> Bool {
-  any sizes: Curve<N> {
-    is_magnitude(sizes, weights)
-      and sizes.area() returns widest
-      and if widest.is_zero() {
-        identical(share, N.zero())
-      } else {
-        any weighted: Curve<N> {
-          weighted.is_product(weights, gaps, none)
-            and weighted.area() returns gap
-            and identical(share, magnitude(gap).div(widest))
-        }
-      }
-  }
-}
-
-// The same, with each bin as wide as it is in N.
-spec fn is_unrounded_mean<N: Sample>(
-  share: Fraction,
-  weights: Curve<Fraction>,
-  gaps: Curve<Fraction>,
-) -> Bool {
-  any sizes: Curve<Fraction> {
-    widest = unrounded_area<N>(sizes)
-    is_magnitude(sizes, weights)
-      and if widest.is_zero() {
-        share.is_zero()
-      } else {
-        any weighted: Curve<Fraction> {
-          weighted.is_product(weights, gaps, none)
-            and identical(share, magnitude(unrounded_area<N>(weighted)).div(widest))
-        }
-      }
-  }
-}
-
-spec fn is_magnitude<N: Sample>(sizes: Curve<N>, curve: Curve<N>) -> Bool {
-  opaque
-  sizes.range() == curve.range() and every wavelength: F64 {
-    if curve.range().low <= wavelength < curve.range().high {
-      identical(sizes.level(wavelength, none), magnitude(curve.level(wavelength, none)))
-    }
-  }
 }

@@ -3,13 +3,12 @@
 part difference, drift
 
 import ./bins { Range }
-import ./curve { Curve, Extension, exactly, unrounded_area }
-import ./fraction { Fraction }
+import ./curve { Curve, Extension, exactly, is_magnitude }
 import ./light { Light }
 import ./problem { Problem }
 import ./sample { Sample, is_amount, magnitude, order_carries, rounded }
 import ./surface { Surface }
-import ./underflow { may_have_underflowed }
+import ./underflow { Integrand, Unrounded, may_have_underflowed }
 
 // The range spans all of the channels, and each is blind outside its own curve. A sensitivity may
 // be negative, as some color-matching functions are.
