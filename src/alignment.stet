@@ -43,6 +43,18 @@ internal fn Bins.align(self, other: Bins) -> Alignment {
   Alignment { bins: Bins { edges }, pieces }
 }
 
+// Takes the index of a bin's first piece, and returns the index after its last.
+internal fn Alignment.end_of_bin(self, start: Int) -> Int {
+  require 0 <= start < @pieces.size
+
+  claim start < result <= @pieces.size and @pieces[result - 1].own == @pieces[start].own
+  claim result == @pieces.size or @pieces[result].own != @pieces[start].own
+
+  var end = start + 1
+  while end < @pieces.size and @pieces[end].own == @pieces[start].own { end += 1 }
+  end
+}
+
 // These two count what's below the range as bin -1, and what's above it as one more bin.
 internal spec fn Bins.is_in(self, index: Int, wavelength: F64) -> Bool {
   -1 <= index <= @count()

@@ -22,53 +22,54 @@ pub fn Curve.rebinned(self, bins: Bins) -> Curve<N> fails Problem {
 
   if bins.range() != @range() { fail :different_range(bins.range(), @range()) }
 
+  // Each piece lies in one old bin and one new one, so its area goes to just that new bin.
   alignment = bins.align(@bins)
-  (cuts, pieces) = (alignment.bins.edges[..], alignment.pieces[..])
-  (values, widths) = (pieces.map(piece => @values[piece.other]), widths_of<N>(alignment.bins))
-  ones = List.filled(pieces.size, N.one())
+  values = alignment.pieces.map(piece => @values[piece.other])
+  widths = widths_of<N>(alignment.bins)
   prove if N.is_exact() { @is_cut(alignment, values, widths) }
 
-  // The next new bin begins with the piece at `start`.
   var means = List<N>(), start = 0
-  for i, piece in pieces {
-    invariant 0 <= start <= i and means.size <= bins.count()
-    invariant cuts[start] == bins.edges[means.size]
-    invariant start == i or (means.size < bins.count() and cuts[i] < bins.edges[means.size + 1])
+  means.reserve(bins.count())
+  for i in 0..bins.count() {
+    invariant means.size == i and alignment.bins.edges.get(start) == bins.edges[i]
 
     // Each new bin so far has the area that the curve has there.
     invariant if N.is_exact() {
       every k, mean in means { @has_mean(mean, bins.edges[k], bins.edges[k + 1]) }
     }
 
-    end = i + 1
-    prove piece.own == means.size
-    if cuts[end] < bins.edges[piece.own + 1] { continue }
-
-    // Where the curve is level, it keeps its value even if its area underflows. Otherwise widths
-    // are added up just as the areas are, so that both round alike, and a mean of floats that are
-    // at most 1 can't come out above 1.
-    mean = if start == i or (values[i].is_tiny() and is_level(values[start..end])) {
-      values[i]
-    } else {
-      total_width = finite(N.weighted_sum(ones[start..end], widths[start..end]))
-      N.weighted_sum(values[start..end], widths[start..end]).div(total_width)
+    end = alignment.end_of_bin(start)
+    proof if N.is_exact() {
+      pieces_fill_bin(self, alignment, values, widths, start, end, bins.bin(i))
     }
 
-    prove if N.is_exact() {
-      @has_mean(mean, bins.edges[piece.own], bins.edges[piece.own + 1])
-    } by {
-      pieces_add_up(self, alignment, values, ones, widths, start, end)
-      equal_wavelengths(self, cuts[start], bins.edges[piece.own])
-      equal_wavelengths(self, cuts[end], bins.edges[piece.own + 1])
-    }
-
-    means.push(mean)
+    means.push(mean_of_pieces(values[start..end], widths[start..end]))
     start = end
   }
 
   rebinned = Curve.computed(bins, means)
   proof if N.is_exact() { shares_add_up(rebinned, self, bins.count()) }
   rebinned
+}
+
+// Returns the one value that has the pieces' area over their whole width.
+fn mean_of_pieces<N: Sample>(values: [N], widths: [N]) -> N fails Problem {
+  require values.size == widths.size, not values.is_empty()
+
+  claim if fails { fails :overflow }
+  claim if N.is_exact() { succeeds and is_mean(result, values, widths) }
+
+  // One piece is its own mean, with no rounding.
+  last = values[values.size - 1]
+  if values.size == 1 {
+    proof one_piece_is_its_mean(values, widths)
+    return last
+  }
+
+  // So are level pieces, which matters if they're so faint that their areas would underflow.
+  if last.is_tiny() and is_level(values) { return last }
+
+  N.weighted_sum(values, widths).div(finite(total_of(widths)))
 }
 
 // Divides each value by the width of its bin.
@@ -132,4 +133,9 @@ spec fn Curve.has_shares_of(self, source: Curve<N>) -> Bool {
 
 spec fn Curve.has_mean(self, mean: N, low: F64, high: F64) -> Bool {
   mean.exact().times(distance(low, high)) == @area_between(low, high)
+}
+
+spec fn is_mean<N: Sample>(mean: N, values: [N], widths: [N]) -> Bool {
+  values.size == widths.size
+    and mean.exact().times(exact_total(widths)) == exact_sum(values, widths)
 }

@@ -31,35 +31,60 @@ spec fn Curve.is_cut(self, alignment: Alignment, values: [N], widths: [N]) -> Bo
     }
 }
 
+proof fn pieces_fill_bin<N: Sample>(
+  curve: Curve<N>,
+  alignment: Alignment,
+  values: [N],
+  widths: [N],
+  start: Int,
+  end: Int,
+  bin: Range,
+) {
+  require curve.is_cut(alignment, values, widths), 0 <= start <= end <= alignment.bins.count()
+  require end <= values.size, end <= widths.size
+  require alignment.bins.edges[start] == bin.low, alignment.bins.edges[end] == bin.high
+
+  claim exact_sum(values[start..end], widths[start..end]) == curve.area_between(bin.low, bin.high)
+  claim exact_total(widths[start..end]) == distance(bin.low, bin.high)
+
+  pieces_add_up(curve, alignment, values, widths, start, end)
+  equal_wavelengths(curve, alignment.bins.edges[start], bin.low)
+  equal_wavelengths(curve, alignment.bins.edges[end], bin.high)
+}
+
+proof fn one_piece_is_its_mean<N: Sample>(values: [N], widths: [N]) {
+  require values.size == 1, widths.size == 1
+
+  claim is_mean(values[0], values, widths)
+
+  zero_laws(widths[0].exact())
+  zero_laws(values[0].exact().times(widths[0].exact()))
+}
+
 proof fn pieces_add_up<N: Sample>(
   curve: Curve<N>,
   alignment: Alignment,
   values: [N],
-  ones: [N],
   widths: [N],
   start: Int,
   end: Int,
 ) {
   require curve.is_cut(alignment, values, widths), 0 <= start <= end <= alignment.bins.count()
-  require end <= values.size, end <= ones.size, end <= widths.size
-  require every one in ones { one.exact() == ratio(1, 1) }
+  require end <= values.size, end <= widths.size
   decreases end
 
   spec cuts = alignment.bins.edges
 
   claim exact_sum(values[start..end], widths[start..end])
     == curve.area_between(cuts[start], cuts[end])
-  claim exact_sum(ones[start..end], widths[start..end]) == distance(cuts[start], cuts[end])
-  claim if end == start + 1 { curve.has_mean(values[start], cuts[start], cuts[end]) }
+  claim exact_total(widths[start..end]) == distance(cuts[start], cuts[end])
 
   zero_laws(curve.area_below(cuts[start]))
   zero_laws(decimal(cuts[start]))
   if start < end {
     last = end - 1
-    pieces_add_up(curve, alignment, values, ones, widths, start, last)
+    pieces_add_up(curve, alignment, values, widths, start, last)
     area_grows(curve, alignment.pieces[last].other, cuts[start], cuts[last], cuts[end])
-    zero_laws(values[last].exact().times(widths[last].exact()))
-    one_changes_nothing(widths[last].exact())
   }
 }
 

@@ -7,10 +7,12 @@ import ./bins { Alignment, Bins, Range }
 import ./fraction { Fraction }
 import ./problem { Problem }
 import ./ratio {
-  Ratio, decimal, equal_floats, gaps_add_up, minus_undoes_plus, one_changes_nothing, plus_regroups,
-  ratio, times_distributes, zero_laws,
+  Ratio, decimal, equal_floats, gaps_add_up, minus_undoes_plus, plus_regroups, ratio,
+  times_distributes, zero_laws,
 }
-import ./sample { Sample, exact_sum, finite, is_amount, is_level, is_share, magnitude }
+import ./sample {
+  Sample, exact_sum, exact_total, finite, is_amount, is_level, is_share, magnitude, total_of,
+}
 
 // The curve is level across each bin, and unknown outside its range.
 pub type Curve<N: Sample = F64> { pub readonly bins: Bins, pub readonly values: List<N> }

@@ -5,7 +5,9 @@ part sum
 import big { Integer }
 import ./fraction { Fraction, without }
 import ./problem { Problem }
-import ./ratio { Ratio, arithmetic, decimal, plus_regroups, ratio, same_ratio, zero_laws }
+import ./ratio {
+  Ratio, arithmetic, decimal, one_changes_nothing, plus_regroups, ratio, same_ratio, zero_laws,
+}
 
 pub trait Sample: Owned + Copy {
   zero() -> Self uses nothing

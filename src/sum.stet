@@ -36,6 +36,23 @@ fn sum_by_halves<N: Sample>(values: [N], weights: [N]) -> N {
   total
 }
 
+// Adds up weights by the type's own `weighted_sum`, which a caller may have replaced. The two sums
+// then round alike, so a mean of values that are at most 1 can't come out above 1.
+pub fn total_of<N: Sample>(weights: [N]) -> N {
+  claim if N.is_exact() { result.exact() == exact_total(weights) }
+
+  // Most new bins have only a few pieces, and allocating for each would slow rebinning by a third.
+  if weights.size <= 4 {
+    ones = [N.one(); 4]
+    proof if N.is_exact() { ones_give_total(ones[..weights.size], weights) }
+    return N.weighted_sum(ones[..weights.size], weights)
+  }
+
+  ones = List.filled(weights.size, N.one())
+  proof if N.is_exact() { ones_give_total(ones, weights) }
+  N.weighted_sum(ones, weights)
+}
+
 // Reducing takes time with the square of a fraction's length, and a light that was scaled by a
 // response is long in every bin. So a sum of long values is only reduced once, at the end.
 fn sum_of_fractions(values: [Fraction], weights: [Fraction]) -> Fraction {
@@ -134,6 +151,25 @@ internal spec fn exact_sum<N: Sample>(values: [N], weights: [N]) -> Ratio {
   if values.is_empty() { return ratio(0, 1) }
   last = values.size - 1
   exact_sum(values[..last], weights[..last]).plus(values[last].exact().times(weights[last].exact()))
+}
+
+internal spec fn exact_total<N: Sample>(weights: [N]) -> Ratio {
+  if weights.is_empty() { return ratio(0, 1) }
+  last = weights.size - 1
+  exact_total(weights[..last]).plus(weights[last].exact())
+}
+
+proof fn ones_give_total<N: Sample>(ones: [N], weights: [N]) {
+  require ones.size == weights.size, every one in ones { one.exact() == ratio(1, 1) }
+  decreases ones.size
+
+  claim exact_sum(ones, weights) == exact_total(weights)
+
+  if not ones.is_empty() {
+    last = ones.size - 1
+    ones_give_total(ones[..last], weights[..last])
+    one_changes_nothing(weights[last].exact())
+  }
 }
 
 proof fn sum_splits<N: Sample>(values: [N], weights: [N], at: Int) {
