@@ -57,6 +57,7 @@ pub fn Colorimeter.xyz(
       }
   }
 
+  @check_covered(surface, light, extension)
   (seen, white) = (@read(surface, light, extension), @read_white(light, extension))
   if white.y.is_zero() { fail :unlit(:y, :only) }
   Xyz {
@@ -102,7 +103,8 @@ pub fn Colorimeter.lab(
   color_of(@shares(surface, light, :only, extension))
 }
 
-// Returns a surface's X, Y and Z, each as a share of the white point's.
+// Returns a surface's X, Y and Z, each as a share of the white point's. If the light misses a
+// channel, the refusal calls it `which`.
 fn Colorimeter.shares(
   self,
   surface: Surface<N>,
@@ -121,12 +123,12 @@ fn Colorimeter.shares(
     }
   }
 
-  light.density.check_reaches(@observer.range(), extension)
-  fitted = surface.reflectance.over(@observer.range(), extension)
+  @check_covered(surface, light, extension)
   white = @read_white(light, extension)
   if first_zero(white) is some(channel) { fail :unlit(channel, which) }
 
   // A gray needs no reading, so it's exactly neutral and equally light, however many bins round.
+  fitted = surface.reflectance.over(@observer.range(), extension)
   prove every share: N {
     if is_gray(surface, share, @observer.range(), extension) {
       every value in fitted.values { identical(value, share) }
@@ -139,6 +141,19 @@ fn Colorimeter.shares(
 
   seen = @read(surface, light, extension)
   Xyz { x: seen.x.div(white.x), y: seen.y.div(white.y), z: seen.z.div(white.z) }
+}
+
+// A short curve is refused before anything is read, since reading can fail for a light that's dark
+// or too bright. If both curves are short, it's the light that's named.
+fn Colorimeter.check_covered(self, surface: Surface<N>, light: Light<N>, extension: Extension?)
+    fails Problem {
+  claim if @needs_a_guess(surface, light, extension) { fails :uncovered(_, _) } else { succeeds }
+  claim if fails :uncovered(_, known) {
+    known == if @observer.is_inside(light.range()) { surface.range() } else { light.range() }
+  }
+
+  light.density.check_reaches(@observer.range(), extension)
+  surface.reflectance.check_reaches(@observer.range(), extension)
 }
 
 fn gray<N: Sample>(reflectance: N) -> Xyz<Fraction> {

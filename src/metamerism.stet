@@ -152,14 +152,10 @@ fn Colorimeter.colors(
     never (fails :uncovered(_, _))
   }
 
-  (wanted, got) = (
-    @lab(standard, light, extension),
-    @lab(trial, light, extension),
-  ) catch :unlit(channel, _) {
-    fail :unlit(channel, which)
+  Pair {
+    standard: color_of(@shares(standard, light, which, extension)),
+    trial: color_of(@shares(trial, light, which, extension)),
   }
-
-  Pair { standard: wanted, trial: got }
 }
 
 // Whether the pair's ΔE under a light is above the tolerance.
