@@ -1,5 +1,7 @@
 // Exact fractions of any size, for curves that mustn't be rounded.
 
+part unreduced
+
 import big { Integer }
 import ./ratio { Ratio, arithmetic, decimal, ratio, same_ratio }
 
@@ -40,10 +42,13 @@ pub fn Fraction.from_integers(numerator: Integer, denominator: Integer) -> Fract
   // Giving the common factor the denominator's sign leaves the denominator positive.
   common = numerator.magnitude.gcd(denominator.magnitude)
   factor = Integer.from_sign_and_magnitude(denominator.negative, common)
-  Fraction { numerator: without(numerator, factor), denominator: without(denominator, factor) }
+  Fraction {
+    numerator: divide_exactly(numerator, factor),
+    denominator: divide_exactly(denominator, factor),
+  }
 }
 
-internal fn without(number: Integer, factor: Integer) -> Integer {
+fn divide_exactly(number: Integer, factor: Integer) -> Integer {
   claim result.value() * factor.value() == number.value()
 
   if factor.to_int() == 1 { return number }
@@ -126,10 +131,23 @@ fn Fraction.add_parts(self, numerator: Integer, denominator: Integer) -> Fractio
   )
 
   // Only a factor that the denominators share can cancel.
-  common = @denominator.magnitude.gcd(denominator.magnitude).to_integer()
-  (own, theirs) = (without(@denominator, common), without(denominator, common))
-  sum = Fraction.from_integers(@numerator.mul(theirs).add(numerator.mul(own)), common)
-  Fraction { numerator: sum.numerator, denominator: sum.denominator.mul(theirs).mul(own) }
+  sum = over_common_denominator(@numerator, @denominator, numerator, denominator)
+  reduced = Fraction.from_integers(sum.numerator, sum.shared)
+  Fraction {
+    numerator: reduced.numerator,
+    denominator: reduced.denominator.mul(sum.theirs).mul(sum.own),
+  }
+}
+
+// A sum over the lowest common denominator. That's left as three factors: what the two denominators
+// share, and the rest of each.
+data CommonSum { numerator: Integer, shared: Integer, own: Integer, theirs: Integer }
+
+// Adds a / b and c / d. The shared factor is quick to find if it's most of both denominators.
+fn over_common_denominator(a: Integer, b: Integer, c: Integer, d: Integer) -> CommonSum {
+  shared = b.magnitude.gcd(d.magnitude).to_integer()
+  (own, theirs) = (divide_exactly(b, shared), divide_exactly(d, shared))
+  CommonSum { numerator: a.mul(theirs).add(c.mul(own)), shared, own, theirs }
 }
 
 pub fn Fraction.mul(self, other: Fraction) -> Fraction {

@@ -1,13 +1,10 @@
 // The numbers that a curve can hold: F64s, which are fast, or Fractions, which are exact.
 
-part sum
+part long_sum, sum
 
-import big { Integer }
-import ./fraction { Fraction, without }
+import ./fraction { Fraction, Unreduced }
 import ./problem { Problem }
-import ./ratio {
-  Ratio, arithmetic, decimal, one_changes_nothing, plus_regroups, ratio, same_ratio, zero_laws,
-}
+import ./ratio { Ratio, decimal, one_changes_nothing, plus_regroups, ratio, zero_laws }
 
 pub trait Sample: Owned + Copy {
   zero() -> Self uses nothing

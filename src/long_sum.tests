@@ -1,3 +1,5 @@
+import big { Integer }
+
 // A term has one of these as a factor, so some of a sum's terms share a long one and some don't.
 type Factor = short | long | other_long
 data Term { factor: Factor, top: i8, bottom: u8, weight: i8 }
