@@ -96,11 +96,7 @@ pub fn Filter.at_thickness(self, ratio: F64, reflection_factor: F64 = 1) -> Filt
       value.to_float() is some(share)
         and identical(
           result.transmittance.values[i],
-          if reflection_factor == 1 {
-            share.pow(ratio)
-          } else {
-            pane_transmittance(share, ratio, reflection_factor)
-          },
+          pane_transmittance(share, ratio, reflection_factor),
         )
     }
   }
@@ -110,43 +106,53 @@ pub fn Filter.at_thickness(self, ratio: F64, reflection_factor: F64 = 1) -> Filt
     keeps_faces(self, result, ratio, reflection_factor)
   }
 
-  // At a factor of 1 that's up to `pow`, which the prover can't see into.
+  // That's as true for a factor of 1, but there it's up to `pow`, which the prover can't see into.
   tested claim if succeeds { keeps_faces(self, result, ratio, reflection_factor) }
 
   if not is_amount(ratio) { fail :bad_amount }
   if not (0 < reflection_factor <= 1) { fail :bad_reflection_factor }
 
   shares = @transmittance.to_floats()
-  if reflection_factor == 1 {
-    return Filter { transmittance: shares.map(share => share.pow(ratio)) }
-  }
-
   values = shares.values.map(share => pane_transmittance(share, ratio, reflection_factor))
-  if values.find_where(value => not is_share(value)) is some(i) {
+
+  // Only glass that's above its factor passes more as it thickens, and none is above 1.
+  if reflection_factor < 1 and values.find_where(value => not is_share(value)) is some(i) {
     fail :too_thick(shares.bins.bin(i))
   }
 
-  Filter { transmittance: Curve(shares.bins, values) }
+  Filter { transmittance: Curve.computed(shares.bins, values) }
 }
 
-// Returns what a pane that passes `share` would pass at `ratio` times its thickness, if its faces
-// alone pass `faces`. That can be above 1, or infinite, if `share` is above `faces`.
-fn pane_transmittance(share: F64, ratio: F64, faces: F64) -> F64 {
-  claim if ratio == 1 and share.is_finite() { result == share }
-  claim if min(share, faces) >= 1e-307 and share != faces and ratio != 0 and ratio != 1 {
-    identical(result, faces * (share / faces).pow(ratio))
+// Returns what a pane that passes `share` would pass at `ratio` times its thickness. That can be
+// above 1, or infinite, if `share` is above the reflection factor.
+fn pane_transmittance(share: F64, ratio: F64, reflection_factor: F64) -> F64 {
+  claim if reflection_factor == 1 {
+    identical(result, share.pow(ratio))
+  } else if ratio == 0 or share == reflection_factor {
+    identical(result, reflection_factor)
+  } else if ratio == 1 {
+    identical(result, share)
+  } else if min(share, reflection_factor) >= F64.smallest_normal() {
+    identical(result, reflection_factor * (share / reflection_factor).pow(ratio))
   }
 
+  // With no loss at the faces there's nothing to divide by, so even the smallest float gets its
+  // plain power. The roots below would change its last digits.
+  if reflection_factor == 1 { return share.pow(ratio) }
+
   // These answers are known exactly, so they aren't left to rounding.
-  if ratio == 0 or share == faces { return faces }
+  if ratio == 0 or share == reflection_factor { return reflection_factor }
   if ratio == 1 { return share }
 
-  if min(share, faces) >= F64.smallest_normal() { return faces * (share / faces).pow(ratio) }
+  if min(share, reflection_factor) >= F64.smallest_normal() {
+    return reflection_factor * (share / reflection_factor).pow(ratio)
+  }
 
-  // A quotient of smaller floats can overflow or lose its digits, but that of their roots can't.
-  root = (share.sqrt() / faces.sqrt()).pow(ratio)
+  // Below the smallest normal float, a quotient can overflow or lose its digits, but that of the
+  // roots can't.
+  root = (share.sqrt() / reflection_factor.sqrt()).pow(ratio)
   inside = root * root
-  if inside.is_finite() { faces * inside } else { faces * root * root }
+  if inside.is_finite() { reflection_factor * inside } else { reflection_factor * root * root }
 }
 
 // Whether `after` passes just what the faces do, wherever it has nothing to absorb the light.
@@ -154,9 +160,11 @@ spec fn keeps_faces<N: Sample>(
   before: Filter<N>,
   after: Filter<F64>,
   ratio: F64,
-  faces: F64,
+  reflection_factor: F64,
 ) -> Bool {
   every i, value in before.transmittance.values {
-    if ratio == 0 or value.to_float() == faces { after.transmittance.values.get(i) == faces }
+    if ratio == 0 or value.to_float() == reflection_factor {
+      after.transmittance.values.get(i) == reflection_factor
+    }
   }
 }

@@ -73,9 +73,9 @@ test "nothing done to a filter makes it add light" (
       :thicken(ratio) if ratio >= 0 and ratio.is_finite() => filter = filter.at_thickness(ratio)
       :thicken(ratio) => expect filter.at_thickness(ratio) fails :bad_amount
       :thicken_pane(tenths, loss) => {
-        faces = 1 - F64(loss) / 256
-        filter = filter.at_thickness(F64(tenths) / 10, faces) catch :too_thick(bin) {
-          expect (try filter.transmittance.at(bin.low)) > faces and tenths > 10
+        factor = 1 - F64(loss) / 256
+        filter = filter.at_thickness(F64(tenths) / 10, factor) catch :too_thick(bin) {
+          expect (try filter.transmittance.at(bin.low)) > factor and tenths > 10
           continue
         }
       }

@@ -165,10 +165,10 @@ fn Faint.share(self) -> F64 { (F64(@start) / 1000).ldexp(-@halvings) }
 
 test "a thinner glass has that share of the absorbance, however little it or its faces pass" (
   measured: Faint,
-  faces: Faint,
+  reflection_factor: Faint,
   thickness: Thousandths,
 ) {
-  (share, factor, ratio) = (measured.share(), faces.share(), F64(thickness) / 1000)
+  (share, factor, ratio) = (measured.share(), reflection_factor.share(), F64(thickness) / 1000)
   expected = (ratio * share.ln() + (1 - ratio) * factor.ln()).exp()
   thin = glass([share]).at_thickness(ratio, factor)
   expect thin.transmittance.values[0].is_near(expected, 1e-12 * expected + 1e-323)
