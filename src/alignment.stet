@@ -20,6 +20,8 @@ internal fn Bins.align(self, other: Bins) -> Alignment {
   }
 
   var edges: List<F64> = [@edges[0]], pieces = List<Piece>()
+  edges.reserve(@count())
+  pieces.reserve(@count())
   var own = 0, next_cut = other.edges.partition_point(edge => edge <= @edges[0])
   while own < @count() {
     decreases @count() - own + other.edges.size - next_cut

@@ -60,13 +60,13 @@ fn mean_of_pieces<N: Sample>(values: [N], widths: [N]) -> N fails Problem {
   claim if N.is_exact() { succeeds and is_mean(result, values, widths) }
 
   // One piece is its own mean, with no rounding.
-  last = values[values.size - 1]
   if values.size == 1 {
     proof one_piece_is_its_mean(values, widths)
-    return last
+    return values[0]
   }
 
   // So are level pieces, which matters if they're so faint that their areas would underflow.
+  last = values[values.size - 1]
   if last.is_tiny() and is_level(values) { return last }
 
   N.weighted_sum(values, widths).div(finite(total_of(widths)))
