@@ -48,6 +48,8 @@ proof fn pieces_fill_bin<N: Sample>(
   claim exact_total(widths[start..end]) == distance(bin.low, bin.high)
 
   pieces_add_up(curve, alignment, values, widths, start, end)
+
+  // The pieces begin and end where the bin does.
   equal_wavelengths(curve, alignment.bins.edges[start], bin.low)
   equal_wavelengths(curve, alignment.bins.edges[end], bin.high)
 }

@@ -38,7 +38,6 @@ pub fn total_of<N: Sample>(weights: [N]) -> N {
   // Most new bins have only a few pieces, and allocating for each would slow rebinning by a third.
   if weights.size <= 4 {
     ones = [N.one(); 4]
-    proof if N.is_exact() { ones_give_total(ones[..weights.size], weights) }
     return N.weighted_sum(ones[..weights.size], weights)
   }
 
