@@ -3,7 +3,7 @@
 set -e
 folder=$(mktemp -d)
 trap 'rm -rf "$folder"' EXIT
-for name in exact_lamp many_lamps; do
+for name in exact_lamp many_lamps thickness; do
   stet build "bench/$name.stet" -o "$folder/$name"
   "$folder/$name"
 done

@@ -36,6 +36,28 @@ test "a ratio of 1 changes nothing, and a ratio of 0 leaves only the faces" {
   expect tinted.at_thickness(0, 0.92) == glass([0.92, 0.92, 0.92, 0.92])
 }
 
+test "a ratio of 1 changes nothing in a glass of many bins" {
+  count = each(401, 4096)
+  values = List.filled_by(count, i => 0.1 + F64(i % 17) / 20)
+  fine = Filter(Curve(Bins.even(380, 780, count), values))
+  expect fine.at_thickness(1, 0.92) == fine
+}
+
+test "a ratio of 1 is never too thick, even for a glass that's above its reflection factor" {
+  expect glass([0.93]).at_thickness(1, 0.92) == glass([0.93])
+  expect glass([0.93]).at_thickness(10, 0.92) fails :too_thick(_)
+}
+
+fn to_six_places(filter: Filter) -> List<F64> {
+  filter.transmittance.values.map(share => share.round_to(6))
+}
+
+test "a thicker glass needn't be a whole number of panes" {
+  tinted = glass([0.92, 0.69, 0.46])
+  expect to_six_places(tinted.at_thickness(2.5, 0.92)) == [0.92, 0.448168, 0.162635]
+  expect to_six_places(tinted.at_thickness(2.5)) == [0.811838, 0.395478, 0.143514]
+}
+
 test "a thinner glass absorbs less" {
   expect passes(glass([0.9, 0.225, 0.009]).at_thickness(0.5, 0.9), [0.9, 0.45, 0.09])
 }
