@@ -171,6 +171,7 @@ Floats are fast. Fractions are slower, and their answers can grow long: an exact
 | Floats | A surface's response, in three channels of 80 bins | 10 µs |
 | Floats | A color under a light of 4,096 bins, even if the paint reflects nothing in some channel | 0.3 ms, or twice a response |
 | Floats | That color, if a response is so small that it's worked out again in fractions | 20 ms |
+| Floats | Changing the thickness of a glass of 401 bins, with a reflection factor below 1 | 3 µs, or 0.5 µs at a ratio of 0 or 1 |
 | Fractions | A surface's response, in three channels of 80 bins | 400 µs |
 | Fractions | A response to the spectrometer's light, in three channels of 4,000 bins | 0.1 s |
 | Fractions | The scaled light's energy | 0.2 s |
@@ -222,4 +223,4 @@ These are tried on examples and on generated curves.
 - **Thickness.** The answer is within rounding of the exact one, even for a T of 0, or a T or P under the smallest normal float, and is never `:overflow`. A glass that's nowhere above P is never too thick. With a P of 1, a clear bin stays clear, and a ratio of 0 clears them all.
 - **Fractions.** They're in lowest terms, which `==` relies on. They convert to and from floats correctly, which a thickness of fractions relies on, as do CIELAB and a difference under a very faint light.
 - **Shortcuts and defaults.** `Bins.even`, `Bins.around`, `from_samples`, `from_energies` and `from_surface` make what they should. A call has no extension, and a reflection factor of 1, unless you pass one.
-- **Speed.** test/timed.sh runs the programs in bench/, which time some of the slowest calls.
+- **Speed.** test/timed.sh runs the programs in bench/, which time some of the slowest calls, and changes of thickness.

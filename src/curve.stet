@@ -47,7 +47,7 @@ pub fn Curve.flat(range: Range, take value: N) -> Curve<N> fails Problem {
 }
 
 // Makes a curve of values that were worked out from finite ones, and so can only have overflowed.
-internal fn Curve.computed(take bins: Bins, take values: List<N>) -> Curve<N> fails Problem {
+fn Curve.computed(take bins: Bins, take values: List<N>) -> Curve<N> fails Problem {
   require values.size == bins.count()
 
   if not values.all(value => value.is_finite()) { fail :overflow }

@@ -96,7 +96,11 @@ pub fn Filter.at_thickness(self, ratio: F64, reflection_factor: F64 = 1) -> Filt
       value.to_float() is some(share)
         and identical(
           result.transmittance.values[i],
-          pane_transmittance(share, ratio, reflection_factor),
+          if reflection_factor == 1 {
+            share.pow(ratio)
+          } else {
+            pane_transmittance(share, ratio, reflection_factor)
+          },
         )
     }
   }
@@ -113,32 +117,32 @@ pub fn Filter.at_thickness(self, ratio: F64, reflection_factor: F64 = 1) -> Filt
   if not (0 < reflection_factor <= 1) { fail :bad_reflection_factor }
 
   shares = @transmittance.to_floats()
-  values = shares.values.map(share => pane_transmittance(share, ratio, reflection_factor))
 
-  // Only glass that's above its factor passes more as it thickens, and none is above 1.
-  if reflection_factor < 1 and values.find_where(value => not is_share(value)) is some(i) {
+  // With no loss at the faces there's nothing to divide by, so even the smallest float gets its
+  // plain power, and no bin can pass more than 1. This has a loop of its own for speed. Sharing the
+  // one below slows that down, and has the compiler work out powers even at a ratio of 1.
+  if reflection_factor == 1 {
+    return Filter { transmittance: shares.map(share => share.pow(ratio)) }
+  }
+
+  values = shares.values.map(share => pane_transmittance(share, ratio, reflection_factor))
+  if values.find_where(value => not is_share(value)) is some(i) {
     fail :too_thick(shares.bins.bin(i))
   }
 
-  Filter { transmittance: Curve.computed(shares.bins, values) }
+  Filter { transmittance: Curve(shares.bins, values) }
 }
 
-// Returns what a pane that passes `share` would pass at `ratio` times its thickness. That can be
-// above 1, or infinite, if `share` is above the reflection factor.
+// Returns what a pane that passes `share` would pass at `ratio` times its thickness, for a
+// reflection factor below 1. That can be above 1, or infinite, if `share` is above the factor.
 fn pane_transmittance(share: F64, ratio: F64, reflection_factor: F64) -> F64 {
-  claim if reflection_factor == 1 {
-    identical(result, share.pow(ratio))
-  } else if ratio == 0 or share == reflection_factor {
+  claim if ratio == 0 or share == reflection_factor {
     identical(result, reflection_factor)
   } else if ratio == 1 {
     identical(result, share)
   } else if min(share, reflection_factor) >= F64.smallest_normal() {
     identical(result, reflection_factor * (share / reflection_factor).pow(ratio))
   }
-
-  // With no loss at the faces there's nothing to divide by, so even the smallest float gets its
-  // plain power. The roots below would change its last digits.
-  if reflection_factor == 1 { return share.pow(ratio) }
 
   // These answers are known exactly, so they aren't left to rounding.
   if ratio == 0 or share == reflection_factor { return reflection_factor }
